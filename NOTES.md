@@ -1,0 +1,20 @@
+# Notes
+
+## Open questions about the spec
+- **Does an edit that changes no level still add a restoring level?** Here it doesn't. The next cue
+  already looks as it did, and a needless level there would stop later edits from carrying forward.
+- **Does a cue-only edit stay marked as one?** Here it doesn't. Edits apply one at a time, and a
+  restoring level is then like any other. So it stops a later ordinary edit, and a cue that's
+  inserted later, straight after the edited one, inherits the edited level.
+
+## Rules that must always hold
+1. The sheet shows each channel at the level that was last recorded for it, or off if there's none,
+   and names the cue that recorded it.
+2. Editing an earlier cue never changes how my block looks, even in channels that it inherited or
+   that were off.
+3. My ordinary edit carries forward up to the next block or that channel's next recorded level, and
+   changes no other cue and no other channel.
+4. My cue-only edit changes the look of no other cue.
+5. An edit never overwrites or removes a level that I recorded in another cue.
+6. The revised list, when it's read again, gives the sheet that I was shown.
+7. A mistake in either file writes nothing, and my own files are never overwritten.
