@@ -13,6 +13,13 @@ pub data Cue {
   levels: Map<Channel, Level> = Map(),  // These are just the levels that this cue records.
 }
 
+// Whether the cues' numbers rise, so that no two cues share one.
+pub spec fn in_order(cues: [Cue]) -> Bool {
+  every later in 0..cues.size {
+    every earlier in 0..later { cues[earlier].number < cues[later].number }
+  }
+}
+
 // What tracking means: a cue has the level that it records, or else the level of the cue before it.
 // Before the first cue, every channel is off.
 pub spec fn level_in(cues: [Cue], at: Int, channel: Channel) -> Int {

@@ -1,0 +1,60 @@
+// What cue lists and files of edits have in common: their lines, their numbers and their mistakes.
+import ./cues { Channel, CueNumber, Level, Thousandths }
+
+pub data Mistake { line_number: Int, message: Text }
+
+// A line without its comment. The label is whatever follows a colon, and is empty if there's none.
+pub data Line { number: Int, words: List<Text>, label: Text }
+
+// Returns the lines that aren't blank or just a comment.
+pub fn read_lines(text: Str) -> List<Line> {
+  var lines = List<Line>()
+  for index, raw in text.lines() {
+    number = index + 1
+
+    // Where lines end in a lone CR, a comment or a label would swallow the rest of the file.
+    if raw.bytes.any(byte => byte < ' ' and byte != '\t') {
+      fail Mistake { line_number: number, message: "the line has a control character" }
+    }
+
+    (content, _) = raw.cut('#')
+    if content.is_blank() { continue }
+
+    // A label runs to the end of its line, so that it can be "Song #2".
+    (head, label) = if content.has(':') { raw.cut(':') } else { (content, none) }
+    words = head.replace("@", " @ ").words().map(word => copy word)
+    lines.push(Line { number, words, label: (label else "").trim() })
+  }
+
+  lines
+}
+
+pub fn Line.mistake(self, message: Str) -> Mistake { Mistake { line_number: @number, message } }
+
+pub fn Line.cue_number(self, word: Str) -> CueNumber {
+  // Thousandths.read alone would also take a sign or an exponent.
+  is_plain = word.bytes.all(byte => byte.is_digit() or byte == '.')
+  if is_plain and Thousandths.read(word) is some(number) and number >= 0 { return number }
+  fail @mistake("expected a cue number such as 2 or 2.125, but found '{word}'")
+}
+
+pub fn Line.channel(self, word: Str) -> Channel {
+  if word.parse_digits(10) is some(number) and Channel.of(number) is some(channel) {
+    return channel
+  }
+
+  fail @mistake("expected a channel number from 1 up, but found '{word}'")
+}
+
+pub fn Line.level(self, word: Str) -> Level {
+  if word == "full" { return 100 }
+  if word == "off" { return 0 }
+  if word.parse_digits(10) is some(number) and Level.of(number) is some(level) { return level }
+  fail @mistake("expected a level from 0 to 100, 'full' or 'off', but found '{word}'")
+}
+
+pub fn Line.refuse_label(self) {
+  if not @label.is_empty() {
+    fail @mistake("only a line that starts a new cue can have a label")
+  }
+}
