@@ -1,0 +1,50 @@
+import ./cue_file
+
+// Changes channel 1, and returns the revised list. Here a semicolon stands for a line break.
+fn changed(text: Str, at: Size, level: Level?, reach: Reach) -> Text {
+  var list = cue_file.parse(text.replace(";", "\n"))
+  _ = change(edit list, at, 1, level, reach)
+  cue_file.write(list).lines().map(line => line.trim()).join("; ")
+}
+
+test "an ordinary edit stops at the channel's next recorded level" {
+  expect changed("cue 1; 1@50; cue 2; cue 3; 1@50; cue 4 block", 0, 70, :tracking)
+    == "cue 1; 1 @ 70; cue 2; cue 3; 1 @ 50; cue 4 block"
+}
+
+test "the first block keeps a level that it inherited" {
+  expect changed("cue 1; 1@50; cue 2; cue 3 block; cue 4 block", 1, 70, :tracking)
+    == "cue 1; 1 @ 50; cue 2; 1 @ 70; cue 3 block; 1 @ 50; cue 4 block"
+}
+
+test "a block keeps a channel off that was never set" {
+  expect changed("cue 1; cue 2 block", 0, 70, each(Reach.all))
+    == "cue 1; 1 @ 70; cue 2 block; 1 @ 0"
+}
+
+test "a block keeps its look when an earlier level is removed" {
+  expect changed("cue 1; 1@50; cue 2; cue 3 block", 0, none, :tracking)
+    == "cue 1; cue 2; cue 3 block; 1 @ 50"
+}
+
+test "a block can itself be edited, and that carries forward" {
+  expect changed("cue 1 block; cue 2", 0, 70, :tracking) == "cue 1 block; 1 @ 70; cue 2"
+}
+
+test "a cue-only edit is undone in the very next cue" {
+  expect changed("cue 1; 1@50; cue 2; cue 3; cue 4 block", 1, 70, :cue_only)
+    == "cue 1; 1 @ 50; cue 2; 1 @ 70; cue 3; 1 @ 50; cue 4 block"
+}
+
+test "a cue-only edit leaves the next cue's own level alone" {
+  expect changed("cue 1; 1@50; cue 2; 1@20", 0, 70, :cue_only) == "cue 1; 1 @ 70; cue 2; 1 @ 20"
+}
+
+test "a cue-only edit of the last cue has nothing to restore" {
+  expect changed("cue 1", 0, 70, :cue_only) == "cue 1; 1 @ 70"
+}
+
+test "an edit that changes no look adds no level to a later cue" {
+  expect changed("cue 1; 1@50; cue 2; cue 3 block", 1, 50, each(Reach.all))
+    == "cue 1; 1 @ 50; cue 2; 1 @ 50; cue 3 block"
+}
