@@ -2,9 +2,16 @@
 import ./cues { Channel, Cue, CueNumber, Level, in_order, level_in }
 import ./levels { Reach }
 
-pub type Action = set(Channel, Level, Reach) | clear(Channel, Reach) | block | unblock
+pub type Action =
+  | set(Channel, Level, Reach)
+  | clear(Channel, Reach)
+  | insert(label: Text)
+  | delete(Reach)
+  | block
+  | unblock
+
 pub data Edit { cue: CueNumber, action: Action }
-pub type Refusal = no_such_cue | not_recorded(Channel)
+pub type Refusal = no_such_cue | cue_exists | not_recorded(Channel)
 
 // A level that an edit added to a later cue, so that the cue looks as it did.
 pub data Hold { cue: CueNumber, is_block: Bool, channel: Channel, level: Level }
@@ -12,10 +19,10 @@ pub data Hold { cue: CueNumber, is_block: Bool, channel: Channel, level: Level }
 // Whether the edit has to leave this cue looking as it did.
 spec fn is_protected(cue: Cue, request: Edit) -> Bool {
   cue.number < request.cue or match request.action {
-    :set(_, _, reach) | :clear(_, reach) => {
+    :set(_, _, reach) | :clear(_, reach) | :delete(reach) => {
       cue.number != request.cue and (cue.is_block or reach is :cue_only)
     }
-    :block | :unblock => true
+    :insert(_) | :block | :unblock => true
   }
 }
 
@@ -32,10 +39,18 @@ spec fn is_kept(before: [Cue], at: Int, after: [Cue], now: Int, request: Edit) -
         and every channel, level in before[at].levels { after[now].levels.get(channel) == level }))
 }
 
+// Where the cue that was at `at` is after the edit, or none if it's the one that's deleted.
+spec fn moved(cue: Cue, at: Int, request: Edit) -> Int? {
+  if request.action is :insert(_) and cue.number > request.cue { return at + 1 }
+  if request.action is not :delete(_) or cue.number < request.cue { return at }
+  if cue.number > request.cue { at - 1 } else { none }
+}
+
 spec fn is_allowed(list: [Cue], request: Edit) -> Bool {
   match request.action {
     :clear(channel, _) => any cue in list { cue.number == request.cue and cue.levels.has(channel) }
-    :set(_, _, _) | :block | :unblock => any cue in list { cue.number == request.cue }
+    :insert(_) => every cue in list { cue.number != request.cue }
+    :set(_, _, _) | :delete(_) | :block | :unblock => any cue in list { cue.number == request.cue }
   }
 }
 
@@ -45,21 +60,98 @@ pub fn apply(edit list: List<Cue>, request: Edit) -> List<Hold> {
   claim succeeds == is_allowed(old list, request)
   claim if fails { identical(list, old list) }
   claim if succeeds {
-    every at in 0..(old list).size { is_kept(old list, at, list, at, request) }
+    every at, cue in old list {
+      if moved(cue, at, request) is some(now) { is_kept(old list, at, list, now, request) }
+    }
   }
 
-  at = list.find_where(cue => cue.number == request.cue) else fail Refusal.no_such_cue
   match request.action {
-    :set(channel, level, reach) => change(edit list, at, channel, level, reach)
+    :set(channel, level, reach) => change(edit list, find(list, request.cue), channel, level, reach)
     :clear(channel, reach) => {
+      at = find(list, request.cue)
       if not list[at].levels.has(channel) { fail Refusal.not_recorded(channel) }
       change(edit list, at, channel, none, reach)
     }
+    :insert(label) => {
+      at = list.find_where(cue => cue.number >= request.cue) else list.size
+      if at < list.size and list[at].number == request.cue { fail Refusal.cue_exists }
+      insert(edit list, at, request.cue, label)
+      []
+    }
+    :delete(reach) => delete(edit list, find(list, request.cue), reach)
     :block | :unblock => {
+      at = find(list, request.cue)
       list[at].is_block = request.action is :block
       []
     }
   }
+}
+
+fn find(list: [Cue], number: CueNumber) -> Size {
+  list.find_where(cue => cue.number == number) else fail Refusal.no_such_cue
+}
+
+// The new cue records nothing, so it looks like the one before it.
+fn insert(edit list: List<Cue>, at: Size, number: CueNumber, label: Str) {
+  require at <= list.size
+  claim every i in 0..list.size {
+    every channel: Channel {
+      level_in(list, i, channel) == level_in(old list, if i < at { i } else { i - 1 }, channel)
+    }
+  }
+
+  list.insert(at, Cue { number, label })
+}
+
+// Clearing the cue's levels protects the later cues as any other edit would. The empty cue can then
+// go without changing any look.
+fn delete(edit list: List<Cue>, at: Size, reach: Reach) -> List<Hold> {
+  require at < list.size
+
+  holds = clear_all(edit list, at, reach)
+  remove_empty(edit list, at)
+  holds
+}
+
+fn clear_all(edit list: List<Cue>, at: Size, reach: Reach) -> List<Hold> {
+  require at < list.size
+  claim only_edits(old list, list, at, reach)
+  claim every channel: Channel { not list[at].levels.has(channel) }
+
+  var holds = List<Hold>()
+  channels = list[at].levels.keys().sorted()
+  for done, channel in channels {
+    invariant only_edits(old list, list, at, reach)
+    invariant every left, _ in list[at].levels { channels[done..].has(left) }
+
+    holds.append(change(edit list, at, channel, none, reach))
+  }
+
+  holds
+}
+
+// Whether the lists differ only as edits to the levels of the cue at `at` may make them.
+spec fn only_edits(before: [Cue], after: [Cue], at: Int, reach: Reach) -> Bool {
+  levels.same_headings(before, after) and every i in 0..before.size {
+    i == at or every channel: Channel {
+      (not before[i].levels.has(channel)
+          or after[i].levels.get(channel) == before[i].levels.get(channel))
+        and ((i > at and reach is :tracking and not before[i].is_block)
+          or level_in(after, i, channel) == level_in(before, i, channel))
+    }
+  }
+}
+
+fn remove_empty(edit list: List<Cue>, at: Size) {
+  require at < list.size
+  proved require every channel: Channel { not list[at].levels.has(channel) }
+  claim every i in 0..list.size {
+    every channel: Channel {
+      level_in(list, i, channel) == level_in(old list, if i < at { i } else { i + 1 }, channel)
+    }
+  }
+
+  _ = list.remove(at)
 }
 
 fn change(

@@ -26,3 +26,33 @@ test "an edit has to name a cue, or a level, that's there" {
   expect apply(edit list, Edit { cue: 1.5, action: :block }) fails :no_such_cue
   expect apply(edit list, Edit { cue: 2, action: :clear(1, :tracking) }) fails :not_recorded(1)
 }
+
+test "an inserted cue goes in by its number, and records nothing" {
+  var list = read("cue 1; 1@50; cue 2 block")
+  _ = apply(edit list, Edit { cue: 3, action: :insert("") })
+  _ = apply(edit list, Edit { cue: 1.5, action: :insert("Flash") })
+  _ = apply(edit list, Edit { cue: 0, action: :insert("") })
+  expect list == read("cue 0; cue 1; 1@50; cue 1.5: Flash; cue 2 block; cue 3")
+  expect apply(edit list, Edit { cue: 1.5, action: :insert("") }) fails :cue_exists
+}
+
+test "deleting a cue takes its levels out of the cues up to the next block" {
+  var list = read("cue 1; 1@10; cue 2; 2@60; 1@50; 3@5; cue 3; 3@9; cue 4 block")
+  expect apply(edit list, Edit { cue: 2, action: :delete(:tracking) }) == [
+    Hold { cue: 4, is_block: true, channel: 1, level: 50 },
+    Hold { cue: 4, is_block: true, channel: 2, level: 60 },
+  ]
+  expect list == read("cue 1; 1@10; cue 3; 3@9; cue 4 block; 1@50; 2@60")
+}
+
+test "deleting a cue only gives the next one the levels that it needs" {
+  var list = read("cue 1; 1@10; cue 2; 1@10; 2@60; 3@5; cue 3; 3@9")
+  _ = apply(edit list, Edit { cue: 2, action: :delete(:cue_only) })
+  expect list == read("cue 1; 1@10; cue 3; 2@60; 3@9")
+}
+
+test "the last remaining cue can be deleted, even if it's a block" {
+  var list = read("cue 1 block; 1@10")
+  _ = apply(edit list, Edit { cue: 1, action: :delete(each(Reach.all)) })
+  expect list.is_empty()
+}
