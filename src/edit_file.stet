@@ -1,0 +1,41 @@
+// Reads a file of edits, which has one on each line:
+//
+//     cue 2 set 5 @ 70 cue-only
+//     cue 2.5 insert: Lightning
+import ./edits { Action, Edit }
+import ./levels { Reach }
+import ./syntax { Line }
+
+// An edit, with the line that asked for it.
+pub data Entry { line: Line, request: Edit }
+
+const forms = "expected 'cue NUMBER' and then 'set CHANNEL @ LEVEL', 'clear CHANNEL', 'insert', "
+  + "'delete', 'block' or 'unblock'"
+
+pub fn parse(text: Str) -> List<Entry> {
+  syntax.read_lines(text).map(line => Entry { line, request: parse_edit(line) })
+}
+
+fn parse_edit(line: Line) -> Edit {
+  ["cue", number, ..] = line.words else fail line.mistake(forms)
+  cue = line.cue_number(number)
+
+  is_cue_only = line.words[line.words.size - 1] == "cue-only"
+  reach: Reach = if is_cue_only { :cue_only } else { :tracking }
+  action: Action = match line.words[2..line.words.size - if is_cue_only { 1 } else { 0 }] {
+    ["set", channel, "@", level] => :set(line.channel(channel), line.level(level), reach)
+    ["clear", channel] => :clear(line.channel(channel), reach)
+    ["delete"] => :delete(reach)
+    ["insert"] => :insert(line.label)
+    ["block"] => :block
+    ["unblock"] => :unblock
+    else => fail line.mistake(forms)
+  }
+
+  if is_cue_only and action is :insert(_) | :block | :unblock {
+    fail line.mistake("only set, clear and delete can be cue-only")
+  }
+
+  if action is not :insert(_) { line.refuse_label() }
+  Edit { cue, action }
+}

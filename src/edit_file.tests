@@ -1,0 +1,49 @@
+import ./syntax { Mistake }
+
+fn actions(text: Str) -> List<Action> { parse(text).map(entry => entry.request.action) }
+
+expect actions("cue 1 set 5 @ 70\ncue 1 set 5@full cue-only # louder")
+  == [:set(5, 70, :tracking), :set(5, 100, :cue_only)]
+
+expect actions("cue 1 clear 5\ncue 1 clear 5 cue-only")
+  == [:clear(5, :tracking), :clear(5, :cue_only)]
+
+expect actions("cue 1 delete\ncue 1 delete cue-only") == [:delete(:tracking), :delete(:cue_only)]
+expect actions("cue 1 insert\ncue 2 insert: Song #2") == [:insert(""), :insert("Song #2")]
+expect actions("cue 1 block\ncue 1 unblock") == [:block, :unblock]
+
+test "an edit knows its cue and its line" {
+  [entry] = parse("# Notes\n\ncue 2.5 block") else panic("there's one edit")
+  expect entry.line.number == 3
+  expect entry.request.cue == 2.5
+}
+
+fn mistake_in(text: Str) -> Text {
+  _ = parse(text) catch e { return e.message }
+  "no mistake"
+}
+
+test "a misspelled cue-only isn't taken for an ordinary edit" {
+  expect mistake_in("cue 1 set 5 @ 70 {each("cueonly", "cue only", "only", "cue-only cue-only")}")
+    == forms
+  expect mistake_in("cue 1 set 5 @ 70: cue-only")
+    == "only a line that starts a new cue can have a label"
+}
+
+test "an incomplete edit is refused" {
+  expect mistake_in(each("cue", "cue 1", "cue 1 cue-only", "cue 1 set 5", "5 @ 70", ": x")) == forms
+  expect mistake_in("cue cue-only")
+    == "expected a cue number such as 2 or 2.125, but found 'cue-only'"
+}
+
+test "an edit that changes no level can't be cue-only" {
+  expect mistake_in("cue 1 {each("insert", "block", "unblock")} cue-only")
+    == "only set, clear and delete can be cue-only"
+}
+
+test "a damaged edit is read or refused" (position: u8, byte: u8) {
+  var bytes = copy "cue 1 set 5 @ 70 cue-only\ncue 2.5 insert: x\ncue 3 clear 1 # a\n".bytes
+  bytes[Int(position) % bytes.size] = byte
+  entries = parse(bytes.utf8_lossy()) catch Mistake(_) { return }
+  expect 1 <= entries.size <= 4
+}
