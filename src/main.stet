@@ -1,27 +1,56 @@
-// The command: it reads the files, and prints what the other modules make of them.
+// The command: it reads the files, and prints and saves what the other modules make of them.
 import cli
 import io
 import system
 import ./cue_file
+import ./edit_file
+import ./revision
 import ./sheet
 import ./syntax { Mistake }
 
-// Expands a tracking cue list into every channel's level in every cue.
+// Expands a tracking cue list into every channel's level in every cue, after applying any edits.
 data Options {
-  cues: cli.File,  // the cue list
+  cues: cli.File,    // the cue list
+  edits: cli.File?,  // a file of edits, with one on each line
+  out: cli.File?,    // save the revised list here, instead of printing it
 }
 
-Options is cli.Cli { cues as "CUES" }
+Options is cli.Cli { cues as "CUES", edits as "EDITS", out as "-o --out FILE" }
 
-// A mistake in what one of the files says.
-data BadFile { name: Text, mistake: Mistake }
+type Failure = bad_file(name: Text, Mistake) | out_is_input
 
 fn run(options: Options) {
-  list = cue_file.parse(io.read_text(options.cues.path())) catch Mistake(mistake) {
-    fail BadFile { name: "{options.cues}", mistake }
+  if options.out is some(out) and is_input(out.path(), options) { fail Failure.out_is_input }
+
+  var list = cue_file.parse(io.read_text(options.cues.path())) catch Mistake(mistake) {
+    fail Failure.bad_file("{options.cues}", mistake)
   }
 
-  io.with_stdout(add => sheet.write(list, add))
+  if options.edits is some(file) {
+    list = revision.revise(
+      list,
+      edit_file.parse(io.read_text(file.path())),
+    ) catch Mistake(mistake) {
+      fail Failure.bad_file("{file}", mistake)
+    }
+  }
+
+  // This comes before the printing, since a reader such as `head` can end the program.
+  if options.out is some(out) {
+    io.save_or_print(out.path(), add => add(cue_file.write(list)))
+  }
+
+  io.with_stdout(add => {
+    sheet.write(list, add)
+    if options.edits is not none and options.out is none {
+      add("\n# Revised list\n{cue_file.write(list)}")
+    }
+  })
+}
+
+fn is_input(out: Path, options: Options) -> Bool {
+  io.is_same_file(out, options.cues.path())
+    or (options.edits is some(edits) and io.is_same_file(out, edits.path()))
 }
 
 // Prints the message on standard error, with any control characters escaped, and returns the code.
@@ -33,7 +62,10 @@ fn main() -> u8 {
   options = cli.read<Options>("cuesheet") catch e { return cli.report(e) }
   run(options) catch failure {
     return match failure {
-      BadFile(bad) => report_error(1, "{bad.name}:{bad.mistake.line_number}: {bad.mistake.message}")
+      Failure(:bad_file(name, mistake)) =>
+        report_error(1, "{name}:{mistake.line_number}: {mistake.message}")
+      Failure(:out_is_input) =>
+        report_error(2, "--out would overwrite an input, so name another file")
       io.Error(e) => report_error(2, e.unquoted())
     }
   }

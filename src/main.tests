@@ -1,5 +1,8 @@
 // These tests run the real main on a simulated machine.
-import server/scenarios { CommandResult, run_command, start_command, write_file }
+import server/scenarios {
+  CommandResult, check_all_or_nothing, check_concurrent, read_file, run_command, start_command,
+  write_file,
+}
 
 const show = """
   cue 1: Preset
@@ -11,8 +14,18 @@ const show = """
 
   """
 
+const notes = "cue 1 set 1 @ 70 cue-only\n"
+
+const revised =
+  "cue 1: Preset\n  1 @ 70\ncue 2\n  1 @ 50\n  12 @ 100\ncue 2.5 block: Storm\n  1 @ 0\n"
+
 fn with_tool(scene: fn()) {
-  scenarios.run(main, autostart: false, files: [("show", show)], scene)
+  scenarios.run(
+    main,
+    autostart: false,
+    files: [("show", show), ("notes", notes), ("old", "cue 9\n")],
+    scene,
+  )
 }
 
 test "the sheet has every channel in every cue, and where its level came from" with scenarios {
@@ -66,4 +79,59 @@ test "a reader that goes away ends the tool with 141" with scenarios {
     process.close_output()
     expect process.wait_for_exit(1m) == 141
   })
+}
+
+test "the revised list is saved, and gives the sheet that was shown" with scenarios {
+  with_tool(() => {
+    shown = run_command("show notes --out new")
+    expect read_file("new") == revised
+    expect shown == run_command("new")
+    expect read_file("show") == show
+  })
+}
+
+test "without --out, the revised list is printed last" with scenarios {
+  with_tool(() => {
+    expect run_command("show notes").stdout
+      == run_command("show notes -o new").stdout + "\n# Revised list\n{revised}"
+  })
+}
+
+table BadEdit | line: Str          | message: Str {
+  missing_cue | "cue 7 delete"     | "there is no cue 7"
+  second_cue  | "cue 2.50 insert"  | "there is already a cue 2.5"
+  inherited   | "cue 2.5 clear 12" | "cue 2.5 has no level of its own for channel 12"
+  unreadable  | "cue 2 clear x"    | "expected a channel number from 1 up, but found 'x'"
+}
+
+test "one bad edit means that nothing is written" with scenarios {
+  bad = each(BadEdit.all)
+  with_tool(() => {
+    write_file("bad", "{notes}{bad.line}\n")
+    expect run_command("show bad --out old")
+      == CommandResult { exit_code: 1, stderr: "cuesheet: bad:2: {bad.message}\n" }
+    expect read_file("old") == "cue 9\n"
+  })
+}
+
+test "an input is never overwritten" with scenarios {
+  out = each("show", "./show", "notes")
+  with_tool(() => {
+    expect run_command("show notes --out {out}") == CommandResult {
+      exit_code: 2,
+      stderr: "cuesheet: --out would overwrite an input, so name another file\n",
+    }
+
+    expect read_file("show") == show
+    expect read_file("notes") == notes
+  })
+}
+
+test "whatever fails, the saved list is the old one or the new one" with scenarios {
+  with_tool(() => check_all_or_nothing("show notes --out old", reads: ["old"]))
+}
+
+test "two runs at once act as if one ran after the other" with scenarios {
+  other = each("show --out old", "old")
+  with_tool(() => check_concurrent("show notes --out old", other))
 }
