@@ -4,8 +4,9 @@ import io
 import system
 import ./cue_file
 import ./edit_file
-import ./revision
+import ./revision { Revision }
 import ./sheet
+import ./summary
 import ./syntax { Mistake }
 
 // Expands a tracking cue list into every channel's level in every cue, after applying any edits.
@@ -22,29 +23,30 @@ type Failure = bad_file(name: Text, Mistake) | out_is_input
 fn run(options: Options) {
   if options.out is some(out) and is_input(out.path(), options) { fail Failure.out_is_input }
 
-  var list = cue_file.parse(io.read_text(options.cues.path())) catch Mistake(mistake) {
+  original = cue_file.parse(io.read_text(options.cues.path())) catch Mistake(mistake) {
     fail Failure.bad_file("{options.cues}", mistake)
   }
 
+  var revised = Revision { list: original, applied: [] }
   if options.edits is some(file) {
-    list = revision.revise(
-      list,
-      edit_file.parse(io.read_text(file.path())),
-    ) catch Mistake(mistake) {
+    text = io.read_text(file.path())
+    revised = revision.revise(original, edit_file.parse(text)) catch Mistake(mistake) {
       fail Failure.bad_file("{file}", mistake)
     }
   }
 
   // This comes before the printing, since a reader such as `head` can end the program.
   if options.out is some(out) {
-    io.save_or_print(out.path(), add => add(cue_file.write(list)))
+    io.save_or_print(out.path(), add => add(cue_file.write(revised.list)))
   }
 
   io.with_stdout(add => {
-    sheet.write(list, add)
-    if options.edits is not none and options.out is none {
-      add("\n# Revised list\n{cue_file.write(list)}")
-    }
+    sheet.write(revised.list, add)
+    if options.edits is none { return }
+
+    add("\n")
+    summary.write(original, revised, add)
+    if options.out is none { add("\n# Revised list\n{cue_file.write(revised.list)}") }
   })
 }
 

@@ -85,7 +85,17 @@ test "the revised list is saved, and gives the sheet that was shown" with scenar
   with_tool(() => {
     shown = run_command("show notes --out new")
     expect read_file("new") == revised
-    expect shown == run_command("new")
+    changes = """
+      # 1 edit applied
+      line 1: cue 1 set 1 @ 70 cue-only
+        added 1 @ 50 to cue 2, to restore its look
+
+      # What changed
+      cue 1: channel 1 was 50, now 70
+      2 cues look the same as before.
+
+      """
+    expect shown == CommandResult { stdout: "{run_command("new").stdout}\n{changes}" }
     expect read_file("show") == show
   })
 }
