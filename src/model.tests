@@ -1,0 +1,167 @@
+// Compares the whole command with a plain model, which shares no code with it. The model works the
+// other way round: it stores each cue's full look, edits the looks as the spec says, and only then
+// records whichever levels those looks need.
+import server/scenarios { CommandResult, read_file, run_command }
+import ./main
+
+// These ranges are small, so that edits often meet each other.
+type Number = Int where 0 <= it <= 5
+type Light = Int where 0 <= it <= 1  // This is one less than the channel.
+type Brightness = Int where 0 <= it <= 2
+
+type Step = set(Light, Brightness) | clear(Light) | insert | delete | block | unblock
+data Drawn { is_block: Bool, first: Brightness?, second: Brightness? }
+data Row { number: Int, is_block: Bool, look: [Int; 2], is_own: [Bool; 2] }
+
+fn look_before(rows: [Row], at: Int) -> [Int; 2] {
+  if at == 0 { [0, 0] } else { rows[at - 1].look }
+}
+
+fn paint(edit rows: List<Row>, at: Int, light: Int, level: Int, is_cue_only: Bool) {
+  rows[at].look[light] = level
+  for later in at + 1..rows.size {
+    if is_cue_only or rows[later].is_block or rows[later].is_own[light] { return }
+    rows[later].look[light] = level
+  }
+}
+
+fn record_needed_levels(edit rows: List<Row>) {
+  for at in 0..rows.size {
+    for light in 0..2 {
+      if rows[at].look[light] != look_before(rows, at)[light] { rows[at].is_own[light] = true }
+    }
+  }
+}
+
+// Returns the step's words in a file of edits, or none if it doesn't apply to these cues.
+fn take_step(edit rows: List<Row>, number: Int, step: Step, is_cue_only: Bool) -> Text? {
+  at = rows.count(row => row.number < number)
+  exists = rows.any(row => row.number == number)
+  if exists == (step is :insert) { return none }
+
+  inherited = look_before(rows, at)
+  suffix = if is_cue_only { " cue-only" } else { "" }
+  match step {
+    :set(light, level) => {
+      paint(edit rows, at, light, level, is_cue_only)
+      rows[at].is_own[light] = true
+      "set {light + 1} @ {level}{suffix}"
+    }
+    :clear(light) => {
+      if not rows[at].is_own[light] { return none }
+      paint(edit rows, at, light, inherited[light], is_cue_only)
+      rows[at].is_own[light] = false
+      "clear {light + 1}{suffix}"
+    }
+    :insert => {
+      rows.insert(at, Row { number, is_block: false, look: inherited, is_own: [false, false] })
+      "insert"
+    }
+    :delete => {
+      for light in 0..2 { paint(edit rows, at, light, inherited[light], is_cue_only) }
+      _ = rows.remove(at)
+      "delete{suffix}"
+    }
+    :block | :unblock => {
+      rows[at].is_block = step is :block
+      if step is :block { "block" } else { "unblock" }
+    }
+  }
+}
+
+fn heading(row: Row) -> Text {
+  "cue {row.number}{if row.is_block { " block" } else { "" }}\n"
+}
+
+fn list_text(rows: [Row]) -> Text {
+  var text = ""
+  for row in rows {
+    text.add(heading(row))
+    for light in 0..2 {
+      if row.is_own[light] { text.add("  {light + 1} @ {row.look[light]}\n") }
+    }
+  }
+
+  text
+}
+
+fn sheet_text(rows: [Row]) -> Text {
+  if rows.is_empty() { return "There are no cues.\n" }
+
+  var pages = List<Text>()
+  for at, row in rows {
+    var page = "{heading(row)}  channel  level  from\n"
+    for light in 0..2 {
+      if not rows.any(other => other.is_own[light]) { continue }
+      source = match rows[..at + 1].last_where(other => other.is_own[light]) {
+        none => "never set"
+        some(other) => "cue {other.number}{if row.is_own[light] { " (here)" } else { "" }}"
+      }
+
+      page.add("        {light + 1}      {row.look[light]}  {source}\n")
+    }
+
+    pages.push(page)
+  }
+
+  pages.join("\n")
+}
+
+fn changes_text(before: [Row], after: [Row]) -> Text {
+  var text = "", same = 0
+  for number in 0..=5 {
+    old_row = before.first_where(row => row.number == number)
+    new_row = after.first_where(row => row.number == number)
+    match (old_row, new_row) {
+      (none, none) => {}
+      (some(_), none) => text.add("cue {number}: deleted\n")
+      (none, some(_)) => text.add("cue {number}: inserted\n")
+      (some(was), some(now)) => {
+        if now.is_block and not was.is_block { text.add("cue {number}: now a block\n") }
+        if was.is_block and not now.is_block { text.add("cue {number}: no longer a block\n") }
+        if was.look == now.look { same += 1 }
+        for light in 0..2 {
+          if was.look[light] == now.look[light] { continue }
+          text.add(
+            "cue {number}: channel {light + 1} was {was.look[light]}, now {now.look[light]}\n"
+          )
+        }
+      }
+    }
+  }
+
+  text + "{same} {if same == 1 { "cue looks" } else { "cues look" }} the same as before.\n"
+}
+
+test "the sheet, the revised list and the changes match the model" (
+  drawn: [Drawn; 4],
+  steps: List<(Number, Step, Bool)>,
+) with scenarios {
+  var original = List<Row>()
+  for at, cue in drawn {
+    inherited = look_before(original, at)
+    original.push(Row {
+      number: at + 1,
+      is_block: cue.is_block,
+      look: [cue.first else inherited[0], cue.second else inherited[1]],
+      is_own: [cue.first is not none, cue.second is not none],
+    })
+  }
+
+  var rows = copy original, edits = ""
+  for (number, step, is_cue_only) in steps {
+    words = take_step(edit rows, number, step, is_cue_only) else continue
+    record_needed_levels(edit rows)
+    edits.add("cue {number} {words}\n")
+  }
+
+  list = list_text(original)
+  scenarios.run(main.main, autostart: false, files: [("list", list), ("edits", edits)], () => {
+    shown = run_command("list edits --out new")
+    expect shown.exit_code == 0
+    expect read_file("new") == list_text(rows)
+    expect shown.stdout.cut_text("\n# ").0 == sheet_text(rows)
+    expect shown.stdout.cut_text("\n# What changed\n").1 == changes_text(original, rows)
+    expect run_command("new") == CommandResult { stdout: sheet_text(rows) }
+  })
+}
