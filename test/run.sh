@@ -27,3 +27,19 @@ expect_text err 'no such file or folder'
 
 expect_exit 0 "$PROGRAM" --help
 expect_text out usage
+
+printf 'cue 1 set 1 @ 70\n' > edits
+printf 'cue 1\n  1 @ 70\ncue 2\ncue 3 block\n  1 @ 50\n' > expected
+expect_exit 0 "$PROGRAM" --out revised show edits
+diff expected revised
+expect_text out 'cue 2: channel 1 was 50, now 70'
+
+# The edits may come from a pipe.
+cat edits | expect_exit 0 "$PROGRAM" show /dev/stdin
+expect_text out '# Revised list'
+
+# A link to an input is still that input.
+cp show original
+ln -s show link
+expect_exit 2 "$PROGRAM" show edits --out link
+diff original show
