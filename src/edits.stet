@@ -46,6 +46,22 @@ spec fn moved(cue: Cue, at: Int, request: Edit) -> Int? {
   if cue.number > request.cue { at - 1 } else { none }
 }
 
+spec fn is_set(
+  before: [Cue],
+  after: [Cue],
+  at: Int,
+  channel: Channel,
+  level: Level,
+  reach: Reach,
+) -> Bool {
+  after.size == before.size and every i in 0..after.size {
+    every other: Channel {
+      is_reached = other == channel and levels.reaches(before, at, i, channel, reach)
+      level_in(after, i, other) == if is_reached { level } else { level_in(before, i, other) }
+    }
+  }
+}
+
 spec fn is_allowed(list: [Cue], request: Edit) -> Bool {
   match request.action {
     :clear(channel, _) => any cue in list { cue.number == request.cue and cue.levels.has(channel) }
@@ -62,6 +78,13 @@ pub fn apply(edit list: List<Cue>, request: Edit) -> List<Hold> {
   claim if succeeds {
     every at, cue in old list {
       if moved(cue, at, request) is some(now) { is_kept(old list, at, list, now, request) }
+    }
+  }
+
+  // A level that's set shows as far as it's meant to, and no further.
+  claim if succeeds and request.action is :set(channel, level, reach) {
+    every at, cue in old list {
+      if cue.number == request.cue { is_set(old list, list, at, channel, level, reach) }
     }
   }
 

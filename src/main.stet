@@ -21,6 +21,12 @@ Options is cli.Cli { cues as "CUES", edits as "EDITS", out as "-o --out FILE" }
 type Failure = bad_file(name: Text, Mistake) | out_is_input
 
 fn run(options: Options) {
+  claim before io.save_or_print(_, _) {
+    is_input returned false
+      and cue_file.parse returned _
+      and (options.edits is none or revision.revise returned _)
+  }
+
   if options.out is some(out) and is_input(out.path(), options) { fail Failure.out_is_input }
 
   original = cue_file.parse(io.read_text(options.cues.path())) catch Mistake(mistake) {
