@@ -24,6 +24,7 @@ expect mistake_in("cue 1.5\ncue 1.10") == "2: cue numbers have to rise, but 1.1 
 expect mistake_in("cue 1\n1 @ 5\n01 @ 6") == "3: cue 1 already has a level for channel 1"
 expect mistake_in("cue 1\n1 @ 5: x") == "2: only a line that starts a new cue can have a label"
 expect mistake_in("cue 1: a\r1 @ 5\r") == "1: the line has a control character"
+expect mistake_in("cue 1: \u{9b}2J") == "1: the line has a control character"
 
 test "a misspelled block isn't taken for a label" {
   expect mistake_in(each("cue 1 blok", "cue", "1 @", ": label"))

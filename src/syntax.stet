@@ -12,8 +12,9 @@ pub fn read_lines(text: Str) -> List<Line> {
   for index, raw in text.lines() {
     number = index + 1
 
-    // Where lines end in a lone CR, a comment or a label would swallow the rest of the file.
-    if raw.bytes.any(byte => byte < ' ' and byte != '\t') {
+    // Where lines end in a lone CR, a comment or a label would swallow the rest of the file. And
+    // labels are printed in the revised list as they are, so they mustn't act on a terminal.
+    if raw.char_list().any(is_control) {
       fail Mistake { line_number: number, message: "the line has a control character" }
     }
 
@@ -28,6 +29,8 @@ pub fn read_lines(text: Str) -> List<Line> {
 
   lines
 }
+
+fn is_control(c: Char) -> Bool { c != '\t' and c is '\u{0}'..='\u{1f}' | '\u{7f}'..='\u{9f}' }
 
 pub fn Line.mistake(self, message: Str) -> Mistake { Mistake { line_number: @number, message } }
 
