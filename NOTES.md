@@ -18,3 +18,14 @@
 5. An edit never overwrites or removes a level that I recorded in another cue.
 6. The revised list, when it's read again, gives the sheet that I was shown.
 7. A mistake in either file writes nothing, and my own files are never overwritten.
+
+## Other rules
+- The sheet lists the channels that some cue of the revised list records, in ascending order.
+- A level that was added to protect a cue stays there, even if a later edit undoes the change or
+  unblocks the cue.
+- A block can itself be edited or deleted. Once it's deleted, it no longer stops anything.
+- Cue numbers are decimals, so 1.10 is 1.1, and comes before 1.5.
+- Two levels for one channel in a cue are a mistake, and so is any control character but a tab.
+- "What changed" compares the looks of cues that have the same number, before and after all the
+  edits. A cue that's deleted and inserted again counts as the same cue.
+- With `--out` and no edits, the list is saved in its tidy form.
