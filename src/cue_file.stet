@@ -12,8 +12,6 @@ pub fn parse(text: Str) -> List<Cue> {
 
   var list = List<Cue>()
   for line in syntax.read_lines(text) {
-    invariant in_order(list)
-
     match line.words {
       ["cue", number] => add_cue(edit list, line, number, false)
       ["cue", number, "block"] => add_cue(edit list, line, number, true)

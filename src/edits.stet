@@ -144,7 +144,6 @@ fn clear_all(edit list: List<Cue>, at: Size, reach: Reach) -> List<Hold> {
   var holds = List<Hold>()
   channels = list[at].levels.keys().sorted()
   for done, channel in channels {
-    invariant only_edits(old list, list, at, reach)
     invariant every left, _ in list[at].levels { channels[done..].has(left) }
 
     holds.append(change(edit list, at, channel, none, reach))

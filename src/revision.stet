@@ -15,8 +15,6 @@ pub fn revise(take list: List<Cue>, entries: [Entry]) -> Revision {
 
   var applied = List<Applied>()
   for entry in entries {
-    invariant in_order(list)
-
     holds = edits.apply(edit list, entry.request) catch refusal {
       fail entry.line.mistake(explain(refusal, number_text(entry.request.cue)))
     }

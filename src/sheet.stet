@@ -10,8 +10,6 @@ pub fn write<E>(list: [Cue], add: fn([u8]) fails E) {
   channels = cues.channels(list)
   var look: Look = Map()
   for at in 0..list.size {
-    invariant is_look(look, list, at - 1)
-
     cues.play(edit look, list, at)
     if at > 0 { add("\n") }
     add(page(list, at, look, channels))

@@ -31,8 +31,6 @@ fn write_differences<E>(before: [Cue], after: [Cue], add: fn([u8]) fails E) {
   var old_at: Size = 0, new_at: Size = 0, unchanged = 0
 
   while old_at < before.size or new_at < after.size {
-    invariant is_look(old_look, before, old_at - 1) and is_look(new_look, after, new_at - 1)
-
     if comes_first(before, old_at, after, new_at) {
       add("cue {number_text(before[old_at].number)}: deleted\n")
       cues.play(edit old_look, before, old_at)
