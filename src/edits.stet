@@ -31,6 +31,7 @@ spec fn is_kept(before: [Cue], at: Int, after: [Cue], now: Int, request: Edit) -
   0 <= at < before.size
     and 0 <= now < after.size
     and after[now].number == before[at].number
+    and after[now].label == before[at].label
     and (not is_protected(before[at], request) or every channel: Channel {
       level_in(after, now, channel) == level_in(before, at, channel)
     })

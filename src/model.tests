@@ -9,9 +9,16 @@ type Number = Int where 0 <= it <= 5
 type Light = Int where 0 <= it <= 1  // This is one less than the channel.
 type Brightness = Int where 0 <= it <= 2
 
-type Step = set(Light, Brightness) | clear(Light) | insert | delete | block | unblock
-data Drawn { is_block: Bool, first: Brightness?, second: Brightness? }
-data Row { number: Int, is_block: Bool, look: [Int; 2], is_own: [Bool; 2] }
+// `suffix` is how the label ends a line.
+table Label | suffix: Str {
+  empty     | ""
+  plain     | ": Storm"
+  symbols   | ": Song #2: café @ 8"
+}
+
+type Step = set(Light, Brightness) | clear(Light) | insert(Label) | delete | block | unblock
+data Drawn { label: Label, is_block: Bool, first: Brightness?, second: Brightness? }
+data Row { number: Int, label: Label, is_block: Bool, look: [Int; 2], is_own: [Bool; 2] }
 
 fn look_before(rows: [Row], at: Int) -> [Int; 2] {
   if at == 0 { [0, 0] } else { rows[at - 1].look }
@@ -37,7 +44,7 @@ fn record_needed_levels(edit rows: List<Row>) {
 fn take_step(edit rows: List<Row>, number: Int, step: Step, is_cue_only: Bool) -> Text? {
   at = rows.count(row => row.number < number)
   exists = rows.any(row => row.number == number)
-  if exists == (step is :insert) { return none }
+  if exists == (step is :insert(_)) { return none }
 
   inherited = look_before(rows, at)
   suffix = if is_cue_only { " cue-only" } else { "" }
@@ -53,9 +60,10 @@ fn take_step(edit rows: List<Row>, number: Int, step: Step, is_cue_only: Bool) -
       rows[at].is_own[light] = false
       "clear {light + 1}{suffix}"
     }
-    :insert => {
-      rows.insert(at, Row { number, is_block: false, look: inherited, is_own: [false, false] })
-      "insert"
+    :insert(label) => {
+      row = Row { number, label, is_block: false, look: inherited, is_own: [false, false] }
+      rows.insert(at, row)
+      "insert{label.suffix}"
     }
     :delete => {
       for light in 0..2 { paint(edit rows, at, light, inherited[light], is_cue_only) }
@@ -70,7 +78,7 @@ fn take_step(edit rows: List<Row>, number: Int, step: Step, is_cue_only: Bool) -
 }
 
 fn heading(row: Row) -> Text {
-  "cue {row.number}{if row.is_block { " block" } else { "" }}\n"
+  "cue {row.number}{if row.is_block { " block" } else { "" }}{row.label.suffix}\n"
 }
 
 fn list_text(rows: [Row]) -> Text {
@@ -142,6 +150,7 @@ test "the sheet, the revised list and the changes match the model" (
     inherited = look_before(original, at)
     original.push(Row {
       number: at + 1,
+      label: cue.label,
       is_block: cue.is_block,
       look: [cue.first else inherited[0], cue.second else inherited[1]],
       is_own: [cue.first is not none, cue.second is not none],
