@@ -47,6 +47,29 @@ spec fn moved(cue: Cue, at: Int, request: Edit) -> Int? {
   if cue.number > request.cue { at - 1 } else { none }
 }
 
+// Whether `now` is what an edit makes of the cue that it names, if it doesn't insert or delete it.
+spec fn is_edited(was: Cue, now: Cue, action: Action) -> Bool {
+  now.is_block == (action is :block or (was.is_block and action is not :unblock))
+    and every channel: Channel {
+      match action {
+        :set(named, level, _) if named == channel => now.levels.get(channel) == level
+        :clear(named, _) if named == channel => not now.levels.has(channel)
+        else => now.levels.get(channel) == was.levels.get(channel)
+      }
+    }
+}
+
+// Whether the cue at `at` is as a new one should be.
+spec fn is_new(list: [Cue], at: Int, label: Str) -> Bool {
+  0 <= at < list.size
+    and list[at].label == label
+    and not list[at].is_block
+    and every channel: Channel {
+      not list[at].levels.has(channel)
+        and level_in(list, at, channel) == level_in(list, at - 1, channel)
+    }
+}
+
 spec fn is_set(
   before: [Cue],
   after: [Cue],
@@ -80,6 +103,31 @@ pub fn apply(edit list: List<Cue>, request: Edit) -> List<Hold> {
     every at, cue in old list {
       if moved(cue, at, request) is some(now) { is_kept(old list, at, list, now, request) }
     }
+  }
+
+  // The cue that's named gets what was asked for, and nothing else.
+  claim if succeeds and request.action is not :delete(_) {
+    every at, cue in old list {
+      if cue.number == request.cue { is_edited(cue, list[at], request.action) }
+    }
+  }
+
+  claim if succeeds and request.action is :insert(label) {
+    any at, cue in list { cue.number == request.cue and is_new(list, at, label) }
+  }
+
+  claim if succeeds and request.action is :delete(_) {
+    every cue in list { cue.number != request.cue }
+  }
+
+  // No other cue appears.
+  claim if succeeds {
+    list.size
+      == (old list).size + match request.action {
+        :insert(_) => 1
+        :delete(_) => -1
+        else => 0
+      }
   }
 
   // A level that's set shows as far as it's meant to, and no further.
