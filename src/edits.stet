@@ -1,6 +1,6 @@
 // The edits that a designer can make, and what each promises about the other cues.
 import ./cues { Channel, Cue, CueNumber, Level, in_order, level_in }
-import ./levels { Reach }
+import ./levels { Reach, reaches }
 
 pub type Action =
   | set(Channel, Level, Reach)
@@ -70,18 +70,26 @@ spec fn is_new(list: [Cue], at: Int, label: Str) -> Bool {
     }
 }
 
-spec fn is_set(
-  before: [Cue],
-  after: [Cue],
-  at: Int,
-  channel: Channel,
-  level: Level,
-  reach: Reach,
-) -> Bool {
-  after.size == before.size and every i in 0..after.size {
-    every other: Channel {
-      is_reached = other == channel and levels.reaches(before, at, i, channel, reach)
-      level_in(after, i, other) == if is_reached { level } else { level_in(before, i, other) }
+// The level that the cue at `other` should show, once the action is done to the cue at `at`. Where
+// a level is removed, the one from the cue before shows through.
+spec fn level_after(list: [Cue], at: Int, action: Action, other: Int, channel: Channel) -> Int {
+  inherited = level_in(list, at - 1, channel)
+  match action {
+    :set(named, level, reach) if named == channel and reaches(list, at, other, channel, reach) =>
+      level
+    :clear(named, reach) if named == channel and reaches(list, at, other, channel, reach) =>
+      inherited
+    :delete(reach) if reaches(list, at, other, channel, reach) => inherited
+    else => level_in(list, other, channel)
+  }
+}
+
+spec fn is_carried(before: [Cue], after: [Cue], at: Int, request: Edit) -> Bool {
+  every other, cue in before {
+    if moved(cue, other, request) is some(now) {
+      every channel: Channel {
+        level_in(after, now, channel) == level_after(before, at, request.action, other, channel)
+      }
     }
   }
 }
@@ -130,10 +138,10 @@ pub fn apply(edit list: List<Cue>, request: Edit) -> List<Hold> {
       }
   }
 
-  // A level that's set shows as far as it's meant to, and no further.
-  claim if succeeds and request.action is :set(channel, level, reach) {
+  // A set, a clear or a delete shows as far as it's meant to, and no further.
+  claim if succeeds {
     every at, cue in old list {
-      if cue.number == request.cue { is_set(old list, list, at, channel, level, reach) }
+      if cue.number == request.cue { is_carried(old list, list, at, request) }
     }
   }
 
@@ -189,11 +197,36 @@ fn clear_all(edit list: List<Cue>, at: Size, reach: Reach) -> List<Hold> {
   require at < list.size
   claim only_edits(old list, list, at, reach)
   claim every channel: Channel { not list[at].levels.has(channel) }
+  claim every i in 0..list.size {
+    every channel: Channel {
+      level_in(list, i, channel) == level_after(old list, at, :delete(reach), i, channel)
+    }
+  }
 
   var holds = List<Hold>()
   channels = list[at].levels.keys().sorted()
+  prove every i in 0..list.size {
+    every channel: Channel {
+      if reaches(list, at, i, channel, reach) {
+        level_in(list, i, channel) == level_in(list, at, channel)
+      }
+    }
+  }
+
   for done, channel in channels {
     invariant every left, _ in list[at].levels { channels[done..].has(left) }
+    invariant only_edits(old list, list, at, reach)
+    invariant every left in channels[done..] { list[at].levels.has(left) }
+    invariant every i in 0..list.size {
+      every other: Channel {
+        if list[at].levels.has(other) {
+          list[i].levels.get(other) == (old list)[i].levels.get(other)
+            and level_in(list, i, other) == level_in(old list, i, other)
+        } else {
+          level_in(list, i, other) == level_after(old list, at, :delete(reach), i, other)
+        }
+      }
+    }
 
     holds.append(change(edit list, at, channel, none, reach))
   }
