@@ -94,6 +94,34 @@ spec fn is_carried(before: [Cue], after: [Cue], at: Int, request: Edit) -> Bool 
   }
 }
 
+// Whether the hold is a level that the cue at `at` in `before` didn't have, and without which that
+// cue, at `now` in `after`, wouldn't look as it did.
+spec fn is_needed(hold: Hold, before: [Cue], at: Int, after: [Cue], now: Int) -> Bool {
+  0 <= at < before.size
+    and 0 <= now < after.size
+    and hold.cue == before[at].number
+    and hold.is_block == before[at].is_block
+    and not before[at].levels.has(hold.channel)
+    and after[now].levels.get(hold.channel) == hold.level
+    and hold.level == level_in(before, at, hold.channel)
+    and hold.level != level_in(after, now - 1, hold.channel)
+}
+
+// Whether the holds have every level that the cue has gained.
+spec fn is_reported(was: Cue, now: Cue, holds: [Hold]) -> Bool {
+  every channel: Channel {
+    was.levels.has(channel)
+      or not now.levels.has(channel)
+      or any hold in holds { hold.cue == was.number and hold.channel == channel }
+  }
+}
+
+spec fn has_rising_channels(holds: [Hold]) -> Bool {
+  every later in 0..holds.size {
+    every earlier in 0..later { holds[earlier].channel < holds[later].channel }
+  }
+}
+
 spec fn is_allowed(list: [Cue], request: Edit) -> Bool {
   match request.action {
     :clear(channel, _) => any cue in list { cue.number == request.cue and cue.levels.has(channel) }
@@ -144,6 +172,30 @@ pub fn apply(edit list: List<Cue>, request: Edit) -> List<Hold> {
       if cue.number == request.cue { is_carried(old list, list, at, request) }
     }
   }
+
+  // Each hold that's reported is a level that was added, to a later cue that has to keep its look
+  // and wouldn't without it.
+  claim if succeeds {
+    every hold in result {
+      any at, cue in old list {
+        cue.number > request.cue
+          and is_protected(cue, request)
+          and moved(cue, at, request) is some(now)
+          and is_needed(hold, old list, at, list, now)
+      }
+    }
+  }
+
+  // Every level that's added to another cue is reported, and just once.
+  claim if succeeds {
+    every at, cue in old list {
+      if cue.number != request.cue and moved(cue, at, request) is some(now) {
+        is_reported(cue, list[now], result)
+      }
+    }
+  }
+
+  claim if succeeds { has_rising_channels(result) }
 
   match request.action {
     :set(channel, level, reach) => change(edit list, find(list, request.cue), channel, level, reach)
@@ -203,6 +255,8 @@ fn clear_all(edit list: List<Cue>, at: Size, reach: Reach) -> List<Hold> {
     }
   }
 
+  claim are_holds(result, old list, list, at, reach)
+
   var holds = List<Hold>()
   channels = list[at].levels.keys().sorted()
   prove every i in 0..list.size {
@@ -216,6 +270,11 @@ fn clear_all(edit list: List<Cue>, at: Size, reach: Reach) -> List<Hold> {
   for done, channel in channels {
     invariant every left, _ in list[at].levels { channels[done..].has(left) }
     invariant only_edits(old list, list, at, reach)
+    invariant are_holds(holds, old list, list, at, reach)
+    invariant every hold in holds {
+      every left in channels[done..] { hold.channel < left }
+    }
+
     invariant every left in channels[done..] { list[at].levels.has(left) }
     invariant every i in 0..list.size {
       every other: Channel {
@@ -246,6 +305,18 @@ spec fn only_edits(before: [Cue], after: [Cue], at: Int, reach: Reach) -> Bool {
   }
 }
 
+// Whether these are just the levels that edits to the cue at `at` added to other cues, and each is
+// needed.
+spec fn are_holds(holds: [Hold], before: [Cue], after: [Cue], at: Int, reach: Reach) -> Bool {
+  before.size == after.size
+    and has_rising_channels(holds)
+    and every i in 0..before.size { i == at or is_reported(before[i], after[i], holds) }
+    and every hold in holds {
+      (hold.is_block or reach is :cue_only)
+        and any i in at + 1..before.size { is_needed(hold, before, i, after, i) }
+    }
+}
+
 fn remove_empty(edit list: List<Cue>, at: Size) {
   require at < list.size
   proved require every channel: Channel { not list[at].levels.has(channel) }
@@ -266,6 +337,7 @@ fn change(
   reach: Reach,
 ) -> List<Hold> {
   require at < list.size
+  claim are_holds(result, old list, list, at, reach)
 
   held = levels.change(edit list, at, channel, level, reach) else return []
   cue = list[held]
