@@ -32,12 +32,20 @@ fn paint(edit rows: List<Row>, at: Int, light: Int, level: Int, is_cue_only: Boo
   }
 }
 
-fn record_needed_levels(edit rows: List<Row>) {
-  for at in 0..rows.size {
-    for light in 0..2 {
-      if rows[at].look[light] != look_before(rows, at)[light] { rows[at].is_own[light] = true }
+// Returns the summary's lines for the levels that it adds.
+fn record_needed_levels(edit rows: List<Row>) -> Text {
+  var text = ""
+  for light in 0..2 {
+    for at in 0..rows.size {
+      row = rows[at]
+      if row.is_own[light] or row.look[light] == look_before(rows, at)[light] { continue }
+      rows[at].is_own[light] = true
+      purpose = if row.is_block { "keep the block's look" } else { "restore its look" }
+      text.add("  added {light + 1} @ {row.look[light]} to cue {row.number}, to {purpose}\n")
     }
   }
+
+  text
 }
 
 // Returns the step's words in a file of edits, or none if it doesn't apply to these cues.
@@ -141,7 +149,7 @@ fn changes_text(before: [Row], after: [Row]) -> Text {
   text + "{same} {if same == 1 { "cue looks" } else { "cues look" }} the same as before.\n"
 }
 
-test "the sheet, the revised list and the changes match the model" (
+test "the sheet, the revised list and the summary match the model" (
   drawn: [Drawn; 4],
   steps: List<(Number, Step, Bool)>,
 ) with scenarios {
@@ -157,20 +165,22 @@ test "the sheet, the revised list and the changes match the model" (
     })
   }
 
-  var rows = copy original, edits = ""
+  var rows = copy original, edits = "", count = 0, applied = ""
   for (number, step, is_cue_only) in steps {
     words = take_step(edit rows, number, step, is_cue_only) else continue
-    record_needed_levels(edit rows)
+    count += 1
     edits.add("cue {number} {words}\n")
+    applied.add("line {count}: cue {number} {words}\n{record_needed_levels(edit rows)}")
   }
+
+  summary = "# {count} {if count == 1 { "edit" } else { "edits" }} applied\n{applied}"
+    + "\n# What changed\n{changes_text(original, rows)}"
 
   list = list_text(original)
   scenarios.run(main.main, autostart: false, files: [("list", list), ("edits", edits)], () => {
-    shown = run_command("list edits --out new")
-    expect shown.exit_code == 0
+    expect run_command("list edits --out new")
+      == CommandResult { stdout: "{sheet_text(rows)}\n{summary}" }
     expect read_file("new") == list_text(rows)
-    expect shown.stdout.cut_text("\n# ").0 == sheet_text(rows)
-    expect shown.stdout.cut_text("\n# What changed\n").1 == changes_text(original, rows)
     expect run_command("new") == CommandResult { stdout: sheet_text(rows) }
   })
 }
