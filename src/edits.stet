@@ -17,7 +17,7 @@ pub type Refusal = no_such_cue | cue_exists | not_recorded(Channel)
 pub data Hold { cue: CueNumber, is_block: Bool, channel: Channel, level: Level }
 
 // Whether the edit has to leave this cue looking as it did.
-spec fn is_protected(cue: Cue, request: Edit) -> Bool {
+pub spec fn is_protected(cue: Cue, request: Edit) -> Bool {
   cue.number < request.cue or match request.action {
     :set(_, _, reach) | :clear(_, reach) | :delete(reach) => {
       cue.number != request.cue and (cue.is_block or reach is :cue_only)

@@ -1,5 +1,5 @@
 // Applies a whole file of edits to a cue list.
-import ./cues { Cue, in_order, number_text }
+import ./cues { Channel, Cue, in_order, level_in, number_text }
 import ./edit_file { Entry }
 import ./edits { Hold, Refusal }
 import ./syntax { Line }
@@ -8,13 +8,73 @@ import ./syntax { Line }
 pub data Applied { line: Line, holds: List<Hold> }
 pub data Revision { list: List<Cue>, applied: List<Applied> }
 
+spec fn is_named(cue: Cue, entries: [Entry]) -> Bool {
+  any entry in entries { entry.request.cue == cue.number }
+}
+
+// Whether `now` is the same cue, with every level that was recorded in it.
+spec fn is_intact(was: Cue, now: Cue) -> Bool {
+  now.number == was.number
+    and now.label == was.label
+    and now.is_block == was.is_block
+    and every channel, level in was.levels { now.levels.get(channel) == level }
+}
+
+// Whether the cue at `at` in `before` is intact in `after`, and looks the same there.
+spec fn keeps_look(before: [Cue], at: Int, after: [Cue]) -> Bool {
+  0 <= at < before.size and any now, cue in after {
+    is_intact(before[at], cue) and every channel: Channel {
+      level_in(after, now, channel) == level_in(before, at, channel)
+    }
+  }
+}
+
 // Applies the edits in order, each to the list that the one before it left.
 pub fn revise(take list: List<Cue>, entries: [Entry]) -> Revision {
   proved require in_order(list)
   claim if succeeds { in_order(result.list) }
 
+  // A cue that no edit names is still there, with all that was recorded in it.
+  claim if succeeds {
+    every cue in old list {
+      is_named(cue, entries) or any now in result.list { is_intact(cue, now) }
+    }
+  }
+
+  // A block that no edit names looks the same at the end.
+  claim if succeeds {
+    every at, cue in old list {
+      if cue.is_block and not is_named(cue, entries) { keeps_look(old list, at, result.list) }
+    }
+  }
+
+  // So does any other cue that no edit names, unless an ordinary edit comes before it in the show.
+  claim if succeeds {
+    every at, cue in old list {
+      is_exposed = any entry in entries {
+        entry.request.cue < cue.number
+          and entry.request.action is :set(_, _, :tracking)
+            | :clear(_, :tracking)
+            | :delete(:tracking)
+      }
+
+      if not is_exposed and not is_named(cue, entries) { keeps_look(old list, at, result.list) }
+    }
+  }
+
   var applied = List<Applied>()
   for entry in entries {
+    invariant every cue in old list {
+      is_named(cue, entries) or any now in list { is_intact(cue, now) }
+    }
+
+    invariant every at, cue in old list {
+      if not is_named(cue, entries)
+          and every other in entries { edits.is_protected(cue, other.request) } {
+        keeps_look(old list, at, list)
+      }
+    }
+
     holds = edits.apply(edit list, entry.request) catch refusal {
       fail entry.line.mistake(explain(refusal, number_text(entry.request.cue)))
     }
