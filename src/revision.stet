@@ -29,10 +29,37 @@ spec fn keeps_look(before: [Cue], at: Int, after: [Cue]) -> Bool {
   }
 }
 
+// Whether this is the list that the latest edit left, or the original if there's been no edit.
+spec fn is_latest(list: [Cue], original: [Cue]) -> Bool {
+  if edits.apply never called {
+    identical(list, original)
+  } else {
+    last edits.apply(left, _) returned _ and identical(list, left)
+  }
+}
+
 // Applies the edits in order, each to the list that the one before it left.
 pub fn revise(take list: List<Cue>, entries: [Entry]) -> Revision {
   proved require in_order(list)
   claim if succeeds { in_order(result.list) }
+
+  // Each edit is applied once, in the file's order, and is reported with its own line and holds.
+  claim before edits.apply(_, request) { entries.get(edits.apply.calls.size)?.request == request }
+
+  claim if succeeds {
+    edits.apply.calls.size == entries.size
+      and result.applied.size == entries.size
+      and every i, call in edits.apply.calls {
+        result.applied[i].line == entries[i].line and call.result == result.applied[i].holds
+      }
+  }
+
+  // Each edit is given the list that the one before it left, and the last one leaves the result.
+  claim before edits.apply(given, _) { is_latest(given, old list) }
+  claim if succeeds { is_latest(result.list, old list) }
+
+  // The file is refused exactly when one of its edits is.
+  claim fails == (edits.apply failed _)
 
   // A cue that no edit names is still there, with all that was recorded in it.
   claim if succeeds {
