@@ -3,6 +3,7 @@ import cli
 import io
 import system
 import ./cue_file
+import ./cues { Cue }
 import ./edit_file
 import ./revision { Revision }
 import ./sheet
@@ -20,12 +21,37 @@ Options is cli.Cli { cues as "CUES", edits as "EDITS", out as "-o --out FILE" }
 
 type Failure = bad_file(name: Text, Mistake) | out_is_input
 
-fn run(options: Options) {
-  claim before io.save_or_print(_, _) {
-    is_input returned false
-      and cue_file.parse returned _
-      and (options.edits is none or revision.revise returned _)
+spec fn are_inputs_accepted(options: Options) -> Bool {
+  cue_file.parse returned _ and (options.edits is none or revision.revise returned _)
+}
+
+spec fn is_final(list: [Cue], options: Options) -> Bool {
+  if options.edits is none {
+    last cue_file.parse returned original and identical(list, original)
+  } else {
+    last revision.revise returned revised and identical(list, revised.list)
   }
+}
+
+fn run(options: Options) {
+  claim never uses files except [files.read, io.save_or_print]
+
+  // The only file that's written is the one that --out names, and it was found to be neither input.
+  claim before io.save_or_print(target, _) {
+    target is some(path)
+      and options.out is some(out)
+      and path == out.path()
+      and io.is_same_file(path, options.cues.path()) returned false
+      and if options.edits is some(file) { io.is_same_file(path, file.path()) returned false }
+  }
+
+  // Nothing is saved or printed until both files are accepted.
+  claim before io.save_or_print(_, _) { are_inputs_accepted(options) }
+  claim before io.with_stdout(_) { are_inputs_accepted(options) }
+
+  // The sheet and the revised list are both made from the list that the edits left.
+  claim before sheet.write(list, _) { is_final(list, options) }
+  claim before cue_file.write(list) { is_final(list, options) }
 
   if options.out is some(out) and is_input(out.path(), options) { fail Failure.out_is_input }
 

@@ -124,6 +124,27 @@ test "one bad edit means that nothing is written" with scenarios {
   })
 }
 
+test "a mistake in the cue list means that nothing is written" with scenarios {
+  inputs = each("bad", "bad notes")
+  with_tool(() => {
+    write_file("bad", "{show}cue 2\n")
+    expect run_command("{inputs} --out old") == CommandResult {
+      exit_code: 1,
+      stderr: "cuesheet: bad:7: cue numbers have to rise, but 2 follows 2.5\n",
+    }
+
+    expect read_file("old") == "cue 9\n"
+  })
+}
+
+test "with --out and no edits, the list is saved in its tidy form" with scenarios {
+  with_tool(() => {
+    write_file("untidy", "# Act one\ncue 01.50:  Dawn\n10@full\n9 @ off # key\n")
+    expect run_command("untidy --out new") == CommandResult { stdout: run_command("untidy").stdout }
+    expect read_file("new") == "cue 1.5: Dawn\n  9 @ 0\n  10 @ 100\n"
+  })
+}
+
 test "an input is never overwritten" with scenarios {
   out = each("show", "./show", "notes")
   with_tool(() => {

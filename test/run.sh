@@ -43,3 +43,11 @@ cp show original
 ln -s show link
 expect_exit 2 "$PROGRAM" show edits --out link
 diff original show
+
+# So is a hard link, and so is a file that's given as standard input.
+ln edits hard_link
+expect_exit 2 "$PROGRAM" show edits --out hard_link
+expect_text err 'would overwrite an input'
+expect_exit 2 "$PROGRAM" /dev/stdin edits --out show < show
+expect_text err 'would overwrite an input'
+diff original show
