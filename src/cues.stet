@@ -67,6 +67,12 @@ pub fn channels(cues: [Cue]) -> List<Channel> {
     every channel, _ in cue.levels { result.has(channel) }
   }
 
+  claim every channel in result {
+    any cue in cues { cue.levels.has(channel) }
+  }
+
+  claim every i in 1..result.size { result[i - 1] < result[i] }
+
   var found = Set<Channel>()
   for at, cue in cues {
     invariant every earlier in cues[..at] {
