@@ -48,40 +48,54 @@ fn record_needed_levels(edit rows: List<Row>) -> Text {
   text
 }
 
-// Returns the step's words in a file of edits, or none if it doesn't apply to these cues.
-fn take_step(edit rows: List<Row>, number: Int, step: Step, is_cue_only: Bool) -> Text? {
-  at = rows.count(row => row.number < number)
-  exists = rows.any(row => row.number == number)
-  if exists == (step is :insert(_)) { return none }
-
-  inherited = look_before(rows, at)
+// Returns the step's line in a file of edits.
+fn step_text(number: Int, step: Step, is_cue_only: Bool) -> Text {
   suffix = if is_cue_only { " cue-only" } else { "" }
+  words = match step {
+    :set(light, level) => "set {light + 1} @ {level}{suffix}"
+    :clear(light) => "clear {light + 1}{suffix}"
+    :insert(label) => "insert{label.suffix}"
+    :delete => "delete{suffix}"
+    :block => "block"
+    :unblock => "unblock"
+  }
+
+  "cue {number} {words}\n"
+}
+
+// Returns why the step doesn't apply to these cues, or none if it does.
+fn refusal(rows: [Row], number: Int, step: Step) -> Text? {
+  match (rows.first_where(row => row.number == number), step) {
+    (none, :insert(_)) => none
+    (none, _) => "there is no cue {number}"
+    (some(_), :insert(_)) => "there is already a cue {number}"
+    (some(row), :clear(light)) if not row.is_own[light] =>
+      "cue {number} has no level of its own for channel {light + 1}"
+    (some(_), _) => none
+  }
+}
+
+fn take_step(edit rows: List<Row>, number: Int, step: Step, is_cue_only: Bool) {
+  at = rows.count(row => row.number < number)
+  inherited = look_before(rows, at)
   match step {
     :set(light, level) => {
       paint(edit rows, at, light, level, is_cue_only)
       rows[at].is_own[light] = true
-      "set {light + 1} @ {level}{suffix}"
     }
     :clear(light) => {
-      if not rows[at].is_own[light] { return none }
       paint(edit rows, at, light, inherited[light], is_cue_only)
       rows[at].is_own[light] = false
-      "clear {light + 1}{suffix}"
     }
     :insert(label) => {
       row = Row { number, label, is_block: false, look: inherited, is_own: [false, false] }
       rows.insert(at, row)
-      "insert{label.suffix}"
     }
     :delete => {
       for light in 0..2 { paint(edit rows, at, light, inherited[light], is_cue_only) }
       _ = rows.remove(at)
-      "delete{suffix}"
     }
-    :block | :unblock => {
-      rows[at].is_block = step is :block
-      if step is :block { "block" } else { "unblock" }
-    }
+    :block | :unblock => rows[at].is_block = step is :block
   }
 }
 
@@ -149,7 +163,7 @@ fn changes_text(before: [Row], after: [Row]) -> Text {
   text + "{same} {if same == 1 { "cue looks" } else { "cues look" }} the same as before.\n"
 }
 
-test "the sheet, the revised list and the summary match the model" (
+test "the sheet, the revised list, the summary and a refusal match the model" (
   drawn: [Drawn; 4],
   steps: List<(Number, Step, Bool)>,
 ) with scenarios {
@@ -166,21 +180,43 @@ test "the sheet, the revised list and the summary match the model" (
   }
 
   var rows = copy original, edits = "", count = 0, applied = ""
+  var bad_edits = "", complaint = ""
   for (number, step, is_cue_only) in steps {
-    words = take_step(edit rows, number, step, is_cue_only) else continue
+    line = step_text(number, step, is_cue_only)
+
+    // The last step that doesn't apply ends a second file, after the good steps that came before
+    // it.
+    if refusal(rows, number, step) is some(message) {
+      bad_edits = edits + line
+      complaint = "cuesheet: bad:{count + 1}: {message}\n"
+      continue
+    }
+
+    take_step(edit rows, number, step, is_cue_only)
     count += 1
-    edits.add("cue {number} {words}\n")
-    applied.add("line {count}: cue {number} {words}\n{record_needed_levels(edit rows)}")
+    edits.add(line)
+    applied.add("line {count}: {line}{record_needed_levels(edit rows)}")
   }
 
   summary = "# {count} {if count == 1 { "edit" } else { "edits" }} applied\n{applied}"
     + "\n# What changed\n{changes_text(original, rows)}"
 
   list = list_text(original)
-  scenarios.run(main.main, autostart: false, files: [("list", list), ("edits", edits)], () => {
-    expect run_command("list edits --out new")
-      == CommandResult { stdout: "{sheet_text(rows)}\n{summary}" }
-    expect read_file("new") == list_text(rows)
-    expect run_command("new") == CommandResult { stdout: sheet_text(rows) }
-  })
+  scenarios.run(
+    main.main,
+    autostart: false,
+    files: [("list", list), ("edits", edits), ("bad", bad_edits)],
+    () => {
+      if not bad_edits.is_empty() {
+        expect run_command("list bad --out new")
+          == CommandResult { exit_code: 1, stderr: complaint }
+        expect read_file("new") is none
+      }
+
+      expect run_command("list edits --out new")
+        == CommandResult { stdout: "{sheet_text(rows)}\n{summary}" }
+      expect read_file("new") == list_text(rows)
+      expect run_command("new") == CommandResult { stdout: sheet_text(rows) }
+    },
+  )
 }
