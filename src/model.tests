@@ -6,8 +6,14 @@ import ./main
 
 // These ranges are small, so that edits often meet each other.
 type Number = Int where 0 <= it <= 5
-type Light = Int where 0 <= it <= 1  // This is one less than the channel.
+type Light = Int where 0 <= it <= 1
 type Brightness = Int where 0 <= it <= 2
+
+// Each of those is a position in one of these. The entries differ in width, and sort wrongly
+// as text.
+const cue_names: List<Text> = ["0", "0.005", "1.25", "1.3", "9", "10"]
+const channel_names: List<Text> = ["9", "10"]
+const level_names: List<Text> = ["0", "5", "100"]
 
 // `suffix` is how the label ends a line.
 table Label | suffix: Str {
@@ -41,7 +47,8 @@ fn record_needed_levels(edit rows: List<Row>) -> Text {
       if row.is_own[light] or row.look[light] == look_before(rows, at)[light] { continue }
       rows[at].is_own[light] = true
       purpose = if row.is_block { "keep the block's look" } else { "restore its look" }
-      text.add("  added {light + 1} @ {row.look[light]} to cue {row.number}, to {purpose}\n")
+      added = "{channel_names[light]} @ {level_names[row.look[light]]}"
+      text.add("  added {added} to cue {cue_names[row.number]}, to {purpose}\n")
     }
   }
 
@@ -52,25 +59,25 @@ fn record_needed_levels(edit rows: List<Row>) -> Text {
 fn step_text(number: Int, step: Step, is_cue_only: Bool) -> Text {
   suffix = if is_cue_only { " cue-only" } else { "" }
   words = match step {
-    :set(light, level) => "set {light + 1} @ {level}{suffix}"
-    :clear(light) => "clear {light + 1}{suffix}"
+    :set(light, level) => "set {channel_names[light]} @ {level_names[level]}{suffix}"
+    :clear(light) => "clear {channel_names[light]}{suffix}"
     :insert(label) => "insert{label.suffix}"
     :delete => "delete{suffix}"
     :block => "block"
     :unblock => "unblock"
   }
 
-  "cue {number} {words}\n"
+  "cue {cue_names[number]} {words}\n"
 }
 
 // Returns why the step doesn't apply to these cues, or none if it does.
 fn refusal(rows: [Row], number: Int, step: Step) -> Text? {
   match (rows.first_where(row => row.number == number), step) {
     (none, :insert(_)) => none
-    (none, _) => "there is no cue {number}"
-    (some(_), :insert(_)) => "there is already a cue {number}"
+    (none, _) => "there is no cue {cue_names[number]}"
+    (some(_), :insert(_)) => "there is already a cue {cue_names[number]}"
     (some(row), :clear(light)) if not row.is_own[light] =>
-      "cue {number} has no level of its own for channel {light + 1}"
+      "cue {cue_names[number]} has no level of its own for channel {channel_names[light]}"
     (some(_), _) => none
   }
 }
@@ -100,7 +107,7 @@ fn take_step(edit rows: List<Row>, number: Int, step: Step, is_cue_only: Bool) {
 }
 
 fn heading(row: Row) -> Text {
-  "cue {row.number}{if row.is_block { " block" } else { "" }}{row.label.suffix}\n"
+  "cue {cue_names[row.number]}{if row.is_block { " block" } else { "" }}{row.label.suffix}\n"
 }
 
 fn list_text(rows: [Row]) -> Text {
@@ -108,7 +115,9 @@ fn list_text(rows: [Row]) -> Text {
   for row in rows {
     text.add(heading(row))
     for light in 0..2 {
-      if row.is_own[light] { text.add("  {light + 1} @ {row.look[light]}\n") }
+      if row.is_own[light] {
+        text.add("  {channel_names[light]} @ {level_names[row.look[light]]}\n")
+      }
     }
   }
 
@@ -125,10 +134,12 @@ fn sheet_text(rows: [Row]) -> Text {
       if not rows.any(other => other.is_own[light]) { continue }
       source = match rows[..at + 1].last_where(other => other.is_own[light]) {
         none => "never set"
-        some(other) => "cue {other.number}{if row.is_own[light] { " (here)" } else { "" }}"
+        some(other) =>
+          "cue {cue_names[other.number]}{if row.is_own[light] { " (here)" } else { "" }}"
       }
 
-      page.add("        {light + 1}      {row.look[light]}  {source}\n")
+      (channel, level) = (channel_names[light], level_names[row.look[light]])
+      page.add("{channel.pad_start(9)}{level.pad_start(7)}  {source}\n")
     }
 
     pages.push(page)
@@ -144,17 +155,19 @@ fn changes_text(before: [Row], after: [Row]) -> Text {
     new_row = after.first_where(row => row.number == number)
     match (old_row, new_row) {
       (none, none) => {}
-      (some(_), none) => text.add("cue {number}: deleted\n")
-      (none, some(_)) => text.add("cue {number}: inserted\n")
+      (some(_), none) => text.add("cue {cue_names[number]}: deleted\n")
+      (none, some(_)) => text.add("cue {cue_names[number]}: inserted\n")
       (some(was), some(now)) => {
-        if now.is_block and not was.is_block { text.add("cue {number}: now a block\n") }
-        if was.is_block and not now.is_block { text.add("cue {number}: no longer a block\n") }
+        if now.is_block and not was.is_block { text.add("cue {cue_names[number]}: now a block\n") }
+        if was.is_block and not now.is_block {
+          text.add("cue {cue_names[number]}: no longer a block\n")
+        }
+
         if was.look == now.look { same += 1 }
         for light in 0..2 {
           if was.look[light] == now.look[light] { continue }
-          text.add(
-            "cue {number}: channel {light + 1} was {was.look[light]}, now {now.look[light]}\n"
-          )
+          levels = "was {level_names[was.look[light]]}, now {level_names[now.look[light]]}"
+          text.add("cue {cue_names[number]}: channel {channel_names[light]} {levels}\n")
         }
       }
     }
@@ -184,8 +197,7 @@ test "the sheet, the revised list, the summary and a refusal match the model" (
   for (number, step, is_cue_only) in steps {
     line = step_text(number, step, is_cue_only)
 
-    // The last step that doesn't apply ends a second file, after the good steps that came before
-    // it.
+    // The last step that doesn't apply ends a second file, after the good ones before it.
     if refusal(rows, number, step) is some(message) {
       bad_edits = edits + line
       complaint = "cuesheet: bad:{count + 1}: {message}\n"
