@@ -26,6 +26,14 @@ expect mistake_in("cue 1\n1 @ 5: x") == "2: only a line that starts a new cue ca
 expect mistake_in("cue 1: a\r1 @ 5\r") == "1: the line has a control character"
 expect mistake_in("cue 1: \u{9b}2J") == "1: the line has a control character"
 
+test "every control character but a tab is refused" {
+  code = each(0..=160)
+  character = Char.of(u32(code)) else panic("these are all characters")
+  is_allowed = code is 9 | 10 | 32..=126 | 160  // 10 just ends the line.
+  expect mistake_in("cue 1: a{character}# b")
+    == if is_allowed { "no mistake" } else { "1: the line has a control character" }
+}
+
 test "a misspelled block isn't taken for a label" {
   expect mistake_in(each("cue 1 blok", "cue", "1 @", ": label"))
     == "1: expected 'cue NUMBER [block] [: LABEL]' or 'CHANNEL @ LEVEL'"

@@ -26,7 +26,7 @@ fn mistake_in(text: Str) -> Text {
 test "a misspelled cue-only isn't taken for an ordinary edit" {
   expect mistake_in("cue 1 set 5 @ 70 {each("cueonly", "cue only", "only", "cue-only cue-only")}")
     == forms
-  expect mistake_in("cue 1 set 5 @ 70: cue-only")
+  expect mistake_in("cue 1 {each("set 5 @ 70", "clear 5", "delete", "block", "unblock")}: cue-only")
     == "only a line that starts a new cue can have a label"
 }
 

@@ -81,6 +81,26 @@ test "a reader that goes away ends the tool with 141" with scenarios {
   })
 }
 
+test "the revised list is saved even if the reader goes away" with scenarios {
+  with_tool(() => {
+    process = start_command("show notes --out new")
+    process.close_output()
+    expect process.wait_for_exit(1m) == 141
+    expect read_file("new") == revised
+  })
+}
+
+test "a label can't disturb the sheet or the summary, but is saved as it is" with scenarios {
+  odd = each("\t", "\u{202e}", "\u{2028}")
+  with_tool(() => {
+    write_file("odd", "cue 3 insert: a{odd}b\n")
+    shown = run_command("show odd --out new").stdout
+    expect shown.contains("\ncue 3: a\u{fffd}b\n")
+    expect shown.contains("\nline 1: cue 3 insert: a\u{fffd}b\n")
+    expect read_file("new") == "{show.replace("full", "100").replace("off", "0")}cue 3: a{odd}b\n"
+  })
+}
+
 test "the revised list is saved, and gives the sheet that was shown" with scenarios {
   with_tool(() => {
     shown = run_command("show notes --out new")
