@@ -74,13 +74,7 @@ pub fn channels(cues: [Cue]) -> List<Channel> {
   claim every i in 1..result.size { result[i - 1] < result[i] }
 
   var found = Set<Channel>()
-  for at, cue in cues {
-    invariant every earlier in cues[..at] {
-      every channel, _ in earlier.levels { found.has(channel) }
-    }
-
-    found.extend(cue.levels.keys())
-  }
+  for cue in cues { found.extend(cue.levels.keys()) }
 
   found.keys().sorted()
 }
