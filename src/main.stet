@@ -48,6 +48,7 @@ fn run(options: Options) {
   // Nothing is saved or printed until both files are accepted.
   claim before io.save_or_print(_, _) { are_inputs_accepted(options) }
   claim before io.with_stdout(_) { are_inputs_accepted(options) }
+  claim never uses Stdout except [io.save_or_print, io.with_stdout]
 
   // The sheet and the revised list are both made from the list that the edits left.
   claim before sheet.write(list, _) { is_final(list, options) }
@@ -93,6 +94,8 @@ fn report_error(exit_code: u8, message: Str) -> u8 {
 }
 
 fn main() -> u8 {
+  claim never uses files except [run]
+
   options = cli.read<Options>("cuesheet") catch e { return cli.report(e) }
   run(options) catch failure {
     return match failure {
