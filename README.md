@@ -69,20 +69,55 @@ give a sheet that ends like this, and this summary:
 
 ## What's proved, and what's tested
 
-These are proved for every cue list and each single edit:
+The proofs start from the cues and edits as they were read, and end before they're turned into text.
+They assume Stet's own libraries, and don't rule out a panic.
+
+These are proved for every cue list:
 
 - The level that's worked out for a channel in a cue is the last one recorded, or off if there's
   none, and its source is the cue that recorded it.
+- The channels that are worked out for the sheet are just those that some cue records, in ascending
+  order.
+
+For each single edit:
+
+- The cue that's named gets what was asked for: the level is set or cleared, or the cue is blocked,
+  unblocked or removed. An inserted cue has its label, isn't a block, records nothing and looks like
+  the one before it. No other cue comes or goes, and the cues stay in order.
+- An ordinary `set`, `clear` or `delete` shows up to the next block or that channel's next recorded
+  level, and changes the look of nothing else.
 - An edit never changes the look of an earlier cue, or of a block other than the one that it names.
 - A cue-only edit changes the look of no other cue. Nor does inserting, blocking or unblocking.
-- An ordinary `set` shows its level up to the next block or that channel's next recorded level, and
-  changes the look of nothing else.
-- An edit never removes another cue, or changes or removes a level that's recorded in one.
-- When a channel is changed, a level is only added to a later cue that had none and needs one.
-- An edit is refused exactly when its cue is missing, it inserts a cue that's there already, or it
-  clears a level that the cue doesn't record.
+- An edit never changes a label. In another cue, it never changes or removes a recorded level, or
+  changes whether that cue is a block.
+- A level is only added to another cue if that's a later one that has to keep its look, had no level
+  of its own, and would look different without it. The summary is given just those levels, once each.
+- An edit is refused exactly when it inserts a cue that's there already, does anything else to a cue
+  that's missing, or clears a level that the cue doesn't record.
 
-The rest is only tested, mostly by comparing the whole command with a plain model on generated
-shows. That covers reading and writing the files, running the edits in order, the printed sheet and
-summary, and how far a `clear` or a `delete` carries. Tests also show that a mistake writes nothing,
-that an input is never overwritten, and that a crash leaves either the old output file or the new.
+For a whole file of edits:
+
+- The edits run once each and in order, each on the list that the one before it left. Once the file
+  has been read, it's refused exactly when one of its edits is.
+- A cue that no edit names is still there at the end, with its label and all its recorded levels.
+- It also looks the same if it's a block, or if no ordinary `set`, `clear` or `delete` names an
+  earlier cue.
+
+For the command:
+
+- No list is saved, and no sheet or summary is printed, until both files have been accepted.
+- The sheet and the revised list are both made from the list that the edits left.
+- The only file that's written is the one that `--out` names. That it's neither input is checked on
+  every run, before the inputs are read, and it's proved that the check can't be skipped.
+
+The rest is only tested:
+
+- Reading and writing the files, and so that the revised list gives the same sheet when it's read
+  again.
+- The text of the sheet, the summary and the messages, and working out "What changed".
+- That the list does get saved, that a link to an input counts as that input, and that a crash leaves
+  either the old output file or the new.
+
+The main test compares all that the command prints and saves, and the edits that it refuses, with a
+plain model, on generated shows of up to six cues and two channels. A script checks the blocks and
+the revised list on a show of 2,000 cues and 1,000 channels.
