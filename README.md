@@ -91,7 +91,8 @@ For each single edit:
 - An edit never changes a label. In another cue, it never changes or removes a recorded level, or
   changes whether that cue is a block.
 - A level is only added to another cue if that's a later one that has to keep its look, had no level
-  of its own, and would look different without it. The summary is given just those levels, once each.
+  of its own, and would look different without it. The summary is given just those levels, once
+  each.
 - An edit is refused exactly when it inserts a cue that's there already, does anything else to a cue
   that's missing, or clears a level that the cue doesn't record.
 
@@ -115,8 +116,8 @@ The rest is only tested:
 - Reading and writing the files, and so that the revised list gives the same sheet when it's read
   again.
 - The text of the sheet, the summary and the messages, and working out "What changed".
-- That the list does get saved, that a link to an input counts as that input, and that a crash leaves
-  either the old output file or the new.
+- That the list does get saved, that a link to an input counts as that input, and that a crash
+  leaves either the old output file or the new.
 
 The main test compares all that the command prints and saves, and the edits that it refuses, with a
 plain model, on generated shows of up to six cues and two channels. A script checks the blocks and
