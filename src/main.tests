@@ -157,6 +157,20 @@ test "a mistake in the cue list means that nothing is written" with scenarios {
   })
 }
 
+test "a line separator can't hide a block in a comment, or an edit in a label" with scenarios {
+  message = "the line has a Unicode line or paragraph separator, so retype that line break"
+  with_tool(() => {
+    write_file("pasted", "cue 1\n  1 @ 50\n# Act two\u{2028}cue 2 block\ncue 3\n")
+    expect run_command("pasted notes --out old")
+      == CommandResult { exit_code: 1, stderr: "cuesheet: pasted:3: {message}\n" }
+
+    write_file("pasted", "cue 3 insert: Bows\u{2029}cue 3 set 1 @ full\n")
+    expect run_command("show pasted --out old")
+      == CommandResult { exit_code: 1, stderr: "cuesheet: pasted:1: {message}\n" }
+    expect read_file("old") == "cue 9\n"
+  })
+}
+
 test "with --out and no edits, the list is saved in its tidy form" with scenarios {
   with_tool(() => {
     write_file("untidy", "# Act one\ncue 01.50:  Dawn\n10@full\n9 @ off # key\n")
