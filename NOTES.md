@@ -26,8 +26,10 @@
 - A block can itself be edited or deleted. Once it's deleted, it no longer stops anything.
 - Cue numbers are decimals, so 1.10 is 1.1, and comes before 1.5.
 - Two levels for one channel in a cue are a mistake, and so is any control character but a tab.
-- In the sheet and the summary, a label's tabs, and its characters that reorder or break a line, are
-  shown as U+FFFD. The revised list keeps them as they are.
+- Lines end in LF or CR LF. Any other line break, such as a word processor's U+2028 or U+2029, is a
+  mistake, even in a comment or a label.
+- In the sheet and the summary, a label's tabs and text-direction characters are shown as U+FFFD.
+  The revised list keeps them as they are, even when it's printed.
 - "What changed" compares the looks of cues that have the same number, before and after all the
   edits. A cue that's deleted and inserted again counts as the same cue.
 - With `--out`, the list is saved before anything is printed, so `| head` doesn't lose it.

@@ -91,7 +91,7 @@ test "the revised list is saved even if the reader goes away" with scenarios {
 }
 
 test "a label can't disturb the sheet or the summary, but is saved as it is" with scenarios {
-  odd = each("\t", "\u{202e}", "\u{2028}")
+  odd = each("\t", "\u{202e}")
   with_tool(() => {
     write_file("odd", "cue 3 insert: a{odd}b\n")
     shown = run_command("show odd --out new").stdout

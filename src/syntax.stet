@@ -12,10 +12,8 @@ pub fn read_lines(text: Str) -> List<Line> {
   for index, raw in text.lines() {
     number = index + 1
 
-    // Where lines end in a lone CR, a comment or a label would swallow the rest of the file. And
-    // labels are printed in the revised list as they are, so they mustn't act on a terminal.
-    if raw.char_list().any(is_control) {
-      fail Mistake { line_number: number, message: "the line has a control character" }
+    for character in raw.chars {
+      if objection(character) is some(message) { fail Mistake { line_number: number, message } }
     }
 
     (content, _) = raw.cut('#')
@@ -30,7 +28,18 @@ pub fn read_lines(text: Str) -> List<Line> {
   lines
 }
 
-fn is_control(c: Char) -> Bool { c != '\t' and c is '\u{0}'..='\u{1f}' | '\u{7f}'..='\u{9f}' }
+// Returns why a line can't have this character, or none if it can. Where a line ends in anything
+// but LF or CR LF, a comment or a label would swallow the next. And labels are printed in the
+// revised list as they are, so they mustn't act on a terminal.
+fn objection(character: Char) -> Text? {
+  match character {
+    '\t' => none
+    '\u{0}'..='\u{1f}' | '\u{7f}'..='\u{9f}' => "the line has a control character"
+    '\u{2028}' | '\u{2029}' =>
+      "the line has a Unicode line or paragraph separator, so retype that line break"
+    else => none
+  }
+}
 
 pub fn Line.mistake(self, message: Str) -> Mistake { Mistake { line_number: @number, message } }
 
