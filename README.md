@@ -107,7 +107,9 @@ For a whole file of edits:
 For the command:
 
 - No list is saved, and no sheet or summary is printed, until both files have been accepted.
-- The sheet and the revised list are both made from the list that the edits left.
+- The edits that are applied are the ones read from your file of edits, and they start from the list
+  that was read from your cue list.
+- The sheet, the summary and the revised list are all made from the list that the edits left.
 - The only file that's written is the one that `--out` names. That it's neither input is checked on
   every run, before the inputs are read, and it's proved that the check can't be skipped.
 

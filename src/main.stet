@@ -25,9 +25,17 @@ spec fn are_inputs_accepted(options: Options) -> Bool {
   cue_file.parse returned _ and (options.edits is none or revision.revise returned _)
 }
 
+spec fn is_text_of(text: Str, file: cli.File) -> Bool {
+  last io.read_text(path) returned contents and path == file.path() and text == contents
+}
+
+spec fn is_original(list: [Cue]) -> Bool {
+  last cue_file.parse returned original and identical(list, original)
+}
+
 spec fn is_final(list: [Cue], options: Options) -> Bool {
   if options.edits is none {
-    last cue_file.parse returned original and identical(list, original)
+    is_original(list)
   } else {
     last revision.revise returned revised and identical(list, revised.list)
   }
@@ -49,6 +57,18 @@ fn run(options: Options) {
   claim before io.save_or_print(_, _) { are_inputs_accepted(options) }
   claim before io.with_stdout(_) { are_inputs_accepted(options) }
   claim never uses Stdout except [io.save_or_print, io.with_stdout]
+
+  // Each parser is given the whole of its own file, and the edits are applied as they were read.
+  claim before cue_file.parse(text) { is_text_of(text, options.cues) }
+  claim before edit_file.parse(text) { options.edits is some(file) and is_text_of(text, file) }
+  claim before revision.revise(list, entries) {
+    is_original(list) and last edit_file.parse returned parsed and identical(entries, parsed)
+  }
+
+  // The summary is given the list as it was read, and all that the edits reported.
+  claim before summary.write(list, outcome, _) {
+    is_original(list) and last revision.revise returned revised and identical(outcome, revised)
+  }
 
   // The sheet and the revised list are both made from the list that the edits left.
   claim before sheet.write(list, _) { is_final(list, options) }
@@ -95,6 +115,10 @@ fn report_error(exit_code: u8, message: Str) -> u8 {
 
 fn main() -> u8 {
   claim never uses files except [run]
+  claim never uses Stdout except [run, cli.read, cli.report]
+  claim before run(given) {
+    last cli.read<Options> returned parsed and identical(given, parsed)
+  }
 
   options = cli.read<Options>("cuesheet") catch e { return cli.report(e) }
   run(options) catch failure {
