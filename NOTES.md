@@ -5,7 +5,15 @@
   already looks as it did, and a needless level there would stop later edits from carrying forward.
 - **Does a cue-only edit stay marked as one?** Here it doesn't. Edits apply one at a time, and a
   restoring level is then like any other. So it stops a later ordinary edit, and a cue that's
-  inserted later, straight after the edited one, inherits the edited level.
+  inserted later, straight after the edited one, inherits the edited level. And an ordinary delete
+  of the next cue takes the restoring level with it: after `cue 2 set 1 @ 70 cue-only` and then
+  `cue 3 delete`, cue 4 is at 70, though in the other order it keeps its look. The alternative is to
+  save the mark in the list, so that the level never tracks.
+- **Should `--out` refuse a file that's there already?** Here it replaces any file but that run's
+  inputs, so that a command can be run again. But `cuesheet show.cues --out notes.edits` then
+  replaces the edits with no warning. The alternative is to ask for a `--force`.
+- **Should a label be refused if it ends in `block` or `cue-only`?** Here it's just a label, since
+  "Road block" is a fair one. So `cue 4: Act two block` isn't a block, and nothing warns of that.
 
 ## Rules that must always hold
 1. The sheet shows each channel at the level that was last recorded for it, or off if there's none,
@@ -17,7 +25,7 @@
 4. My cue-only edit changes the look of no other cue.
 5. An edit never overwrites or removes a level that I recorded in another cue.
 6. The revised list, when it's read again, gives the sheet that I was shown.
-7. A mistake in either file writes nothing, and my own files are never overwritten.
+7. A mistake in either file writes nothing, and the files that a run reads are never overwritten.
 
 ## Other rules
 - The sheet lists the channels that some cue of the revised list records, in ascending order.

@@ -8,9 +8,10 @@ cue-only changes, says what changed, and writes out the revised list.
     ./cuesheet examples/show.cues
     ./cuesheet examples/show.cues examples/notes.edits --out revised.cues
 
-It prints the sheet, and then the summary of any edits. Without `--out`, the revised list is printed
-last. `--out` can't name either input. The exit code is 1 for a mistake in a file, which is reported
-with its line, and 2 for a wrong command line or a file that can't be read or written.
+It prints the sheet. Given edits, it then prints their summary, and then the revised list, unless
+`--out` names a file to save that in. `--out` replaces a file that's there already, but can't name
+either input. The exit code is 1 for a mistake in a file, which is reported with its line, and 2 for
+a wrong command line or a file that can't be read or written, or isn't UTF-8.
 
 ## The cue list
 
@@ -41,7 +42,9 @@ Each line is one edit, and they apply in order.
 
 A `set`, `clear` or `delete` carries forward until it meets a block or the channel's next recorded
 level. If it would change a level that the block inherited, the block is given that level as its
-own. End the line with `cue-only` to stop the change at the very next cue in the same way.
+own. End the line with `cue-only` to stop the change at the very next cue in the same way. That
+protects the cues as they are at that line, so put any inserts and deletes above your cue-only
+edits.
 
 These edits to the list above:
 
