@@ -1,19 +1,9 @@
 # Notes
 
 ## Open questions about the spec
-- **Does an edit that changes no level still add a restoring level?** Here it doesn't. The next cue
-  already looks as it did, and a needless level there would stop later edits from carrying forward.
-- **Does a cue-only edit stay marked as one?** Here it doesn't. Edits apply one at a time, and a
-  restoring level is then like any other. So it stops a later ordinary edit, and a cue that's
-  inserted later, straight after the edited one, inherits the edited level. And an ordinary delete
-  of the next cue takes the restoring level with it: after `cue 2 set 1 @ 70 cue-only` and then
-  `cue 3 delete`, cue 4 is at 70, though in the other order it keeps its look. The alternative is to
-  save the mark in the list, so that the level never tracks.
 - **Should `--out` refuse a file that's there already?** Here it replaces any file but that run's
   inputs, so that a command can be run again. But `cuesheet show.cues --out notes.edits` then
   replaces the edits with no warning. The alternative is to ask for a `--force`.
-- **Should a label be refused if it ends in `block` or `cue-only`?** Here it's just a label, since
-  "Road block" is a fair one. So `cue 4: Act two block` isn't a block, and nothing warns of that.
 
 ## Rules that must always hold
 1. The sheet shows each channel at the level that was last recorded for it, or off if there's none,
@@ -29,6 +19,10 @@
 
 ## Other rules
 - The sheet lists the channels that some cue of the revised list records, in ascending order.
+- An edit that changes no level adds no restoring level.
+- A cue-only edit leaves no mark in the list. Its restoring level is an ordinary level afterwards,
+  and later inserts and deletes treat it as one, as on a tracking desk.
+- All that follows a colon is the label, even if it ends in `block` or `cue-only`.
 - A level that was added to protect a cue stays there, even if a later edit undoes the change or
   unblocks the cue.
 - A block can itself be edited or deleted. Once it's deleted, it no longer stops anything.

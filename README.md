@@ -28,6 +28,9 @@ percentage, `full` or `off`, and a channel is off until it's first set. A label 
 runs to the end of its line. Anywhere else, `#` starts a comment. The revised list keeps labels, but
 not comments.
 
+Careful: all that follows the colon is the label, so `cue 4: Act two block` isn't a block. Write
+`cue 4 block: Act two`.
+
 ## The edits
 
 Each line is one edit, and they apply in order.

@@ -34,6 +34,11 @@ test "every control character but a tab is refused" {
     == if is_allowed { "no mistake" } else { "1: the line has a control character" }
 }
 
+test "all that follows a colon is the label" {
+  label = "Act two {each("block", "cue-only")}"
+  expect parse("cue 4: {label}") == [Cue { number: 4, label, is_block: false, levels: Map() }]
+}
+
 test "a misspelled block isn't taken for a label" {
   expect mistake_in(each("cue 1 blok", "cue", "1 @", ": label"))
     == "1: expected 'cue NUMBER [block] [: LABEL]' or 'CHANNEL @ LEVEL'"

@@ -21,6 +21,22 @@ test "clearing a level for one cue only moves it to the next" {
   expect list == read("cue 1; cue 2; 1@50")
 }
 
+test "an edit that changes no level adds no restoring level" {
+  var list = read("cue 1; 1@50; cue 2; cue 3; cue 4 block")
+  expect apply(edit list, Edit { cue: 2, action: :set(1, 50, each(Reach.all)) }).is_empty()
+  expect list == read("cue 1; 1@50; cue 2; 1@50; cue 3; cue 4 block")
+}
+
+test "later inserts and deletes treat a restoring level as an ordinary one" {
+  var list = read("cue 1; 1@50; cue 2; cue 3; cue 4")
+  _ = apply(edit list, Edit { cue: 2, action: :set(1, 70, :cue_only) })
+  _ = apply(edit list, Edit { cue: 2.5, action: :insert("") })
+  expect list == read("cue 1; 1@50; cue 2; 1@70; cue 2.5; cue 3; 1@50; cue 4")
+
+  _ = apply(edit list, Edit { cue: 3, action: :delete(:tracking) })
+  expect list == read("cue 1; 1@50; cue 2; 1@70; cue 2.5; cue 4")
+}
+
 test "an edit has to name a cue, or a level, that's there" {
   var list = read("cue 1; 1@50; cue 2")
   expect apply(edit list, Edit { cue: 1.5, action: :block }) fails :no_such_cue
