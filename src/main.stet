@@ -15,7 +15,8 @@ data Options {
   cues: cli.File,    // the cue list
   edits: cli.File?,  // a file of edits, with one on each line
   out: cli.File?,    // save the revised list here, instead of printing it
-}
+  force: Bool,       // let --out replace a file that's there already, unless it's an input
+} where not force or out is not none, "--force needs --out"
 
 Options is cli.Cli { cues as "CUES", edits as "EDITS", out as "-o --out FILE" }
 

@@ -136,9 +136,10 @@ table BadEdit | line: Str          | message: Str {
 
 test "one bad edit means that nothing is written" with scenarios {
   bad = each(BadEdit.all)
+  force = each("", " --force")
   with_tool(() => {
     write_file("bad", "{notes}{bad.line}\n")
-    expect run_command("show bad --out old")
+    expect run_command("show bad --out old{force}")
       == CommandResult { exit_code: 1, stderr: "cuesheet: bad:2: {bad.message}\n" }
     expect read_file("old") == "cue 9\n"
   })
@@ -146,9 +147,10 @@ test "one bad edit means that nothing is written" with scenarios {
 
 test "a mistake in the cue list means that nothing is written" with scenarios {
   inputs = each("bad", "bad notes")
+  force = each("", " --force")
   with_tool(() => {
     write_file("bad", "{show}cue 2\n")
-    expect run_command("{inputs} --out old") == CommandResult {
+    expect run_command("{inputs} --out old{force}") == CommandResult {
       exit_code: 1,
       stderr: "cuesheet: bad:7: cue numbers have to rise, but 2 follows 2.5\n",
     }
@@ -181,8 +183,9 @@ test "with --out and no edits, the list is saved in its tidy form" with scenario
 
 test "an input is never overwritten" with scenarios {
   out = each("show", "./show", "notes")
+  force = each("", " --force")
   with_tool(() => {
-    expect run_command("show notes --out {out}") == CommandResult {
+    expect run_command("show notes{force} --out {out}") == CommandResult {
       exit_code: 2,
       stderr: "cuesheet: --out would overwrite an input, so name another file\n",
     }
@@ -192,11 +195,27 @@ test "an input is never overwritten" with scenarios {
   })
 }
 
+test "with --force, the list is saved whether or not the file is there" with scenarios {
+  out = each("old", "new")
+  with_tool(() => {
+    expect run_command("--force show notes --out {out}") == run_command("show notes --out other")
+    expect read_file(out) == revised
+  })
+}
+
+test "--force is in the help, and needs --out" with scenarios {
+  with_tool(() => {
+    expect run_command("--help").stdout.contains("--force")
+    expect run_command("show notes --force")
+      == CommandResult { exit_code: 2, stderr: "cuesheet: --force needs --out (see --help)\n" }
+  })
+}
+
 test "whatever fails, the saved list is the old one or the new one" with scenarios {
-  with_tool(() => check_all_or_nothing("show notes --out old", reads: ["old"]))
+  with_tool(() => check_all_or_nothing("show notes --out old --force", reads: ["old"]))
 }
 
 test "two runs at once act as if one ran after the other" with scenarios {
-  other = each("show --out old", "old")
-  with_tool(() => check_concurrent("show notes --out old", other))
+  other = each("show --out old --force", "old")
+  with_tool(() => check_concurrent("show notes --out old --force", other))
 }

@@ -42,11 +42,14 @@ expect_text out '# Revised list'
 cp show original
 ln -s show link
 expect_exit 2 "$PROGRAM" show edits --out link
+expect_exit 2 "$PROGRAM" show edits --out link --force
 diff original show
 
 # So is a hard link, and so is a file that's given as standard input.
 ln edits hard_link
 expect_exit 2 "$PROGRAM" show edits --out hard_link
+expect_text err 'would overwrite an input'
+expect_exit 2 "$PROGRAM" show edits --out hard_link --force
 expect_text err 'would overwrite an input'
 expect_exit 2 "$PROGRAM" /dev/stdin edits --out show < show
 expect_text err 'would overwrite an input'
