@@ -28,6 +28,13 @@ fn with_tool(scene: fn()) {
   )
 }
 
+fn refusal(out: Str) -> CommandResult {
+  CommandResult {
+    exit_code: 2,
+    stderr: "cuesheet: {out} is there already, and --force would replace it\n",
+  }
+}
+
 test "the sheet has every channel in every cue, and where its level came from" with scenarios {
   with_tool(() => {
     stdout = """
@@ -192,6 +199,26 @@ test "an input is never overwritten" with scenarios {
 
     expect read_file("show") == show
     expect read_file("notes") == notes
+  })
+}
+
+test "my notes survive being named by --out, until I give --force" with scenarios {
+  cues = "cue 1: Preset\n  1 @ 50\ncue 2\ncue 3 block: Act two\n"
+  edits = "cue 1 set 1 @ 30\n"
+  with_tool(() => {
+    write_file("show.cues", cues)
+    write_file("notes.edits", edits)
+    expect run_command("show.cues --out notes.edits") == refusal("notes.edits")
+    expect read_file("notes.edits") == edits
+
+    edited = "cue 1: Preset\n  1 @ 30\ncue 2\ncue 3 block: Act two\n  1 @ 50\n"
+    expect run_command("show.cues notes.edits --out new.cues").exit_code == 0
+    expect read_file("new.cues") == edited
+    expect run_command("show.cues -o new.cues") == refusal("new.cues")
+    expect read_file("new.cues") == edited
+
+    expect run_command("show.cues --out new.cues --force") == run_command("show.cues")
+    expect read_file("new.cues") == cues
   })
 }
 
