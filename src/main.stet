@@ -1,5 +1,6 @@
 // The command: it reads the files, and prints and saves what the other modules make of them.
 import cli
+import file_details
 import io
 import system
 import ./cue_file
@@ -42,6 +43,13 @@ spec fn is_final(list: [Cue], options: Options) -> Bool {
   }
 }
 
+// An ordinary file counts even if it's reached by a link, but not if it's behind a stream.
+spec fn is_clear_of_files(out: cli.File) -> Bool {
+  last io.stat(path) returned found
+    and path == out.path()
+    and if found is some(stat) and stat.kind is :file { is_stream(out) returned true }
+}
+
 fn run(options: Options) {
   claim never uses files except [files.read, io.save_or_print]
 
@@ -52,6 +60,11 @@ fn run(options: Options) {
       and path == out.path()
       and io.is_same_file(path, options.cues.path()) returned false
       and if options.edits is some(file) { io.is_same_file(path, file.path()) returned false }
+  }
+
+  // Without --force, a save that could replace a file has looked first, and found none.
+  claim before io.save_or_print(_, _) {
+    options.force or (options.out is some(out) and is_clear_of_files(out))
   }
 
   // Nothing is saved or printed until both files are accepted.
@@ -107,6 +120,20 @@ fn run(options: Options) {
 fn is_input(out: Path, options: Options) -> Bool {
   io.is_same_file(out, options.cues.path())
     or (options.edits is some(edits) and io.is_same_file(out, edits.path()))
+}
+
+// /dev/stdout and its like look like ordinary files once the shell has sent them to one. But a save
+// writes to the stream, and replaces nothing.
+fn is_stream(out: cli.File) -> Bool {
+  if is_stream_name(out.text()) { return true }
+
+  is_link = io.stat_no_follow(out.path()) is some(stat) and stat.kind is :link
+  is_link and is_stream_name(file_details.link_target(out.path()))
+}
+
+fn is_stream_name(name: [u8]) -> Bool {
+  descriptor = name.strip_prefix("/dev/fd/") else name.strip_prefix("/proc/self/fd/")
+  name is "/dev/stdout" | "/dev/stderr" or descriptor?.parse_digits(10) is not none
 }
 
 // Prints the message on standard error, with any control characters escaped, and returns the code.

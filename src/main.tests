@@ -1,7 +1,8 @@
 // These tests run the real main on a simulated machine.
+import file_details
 import server/scenarios {
-  CommandResult, check_all_or_nothing, check_concurrent, read_file, run_command, start_command,
-  write_file,
+  CommandResult, check_all_or_nothing, check_concurrent, main_host, read_file, run_command,
+  start_command, write_file,
 }
 
 const show = """
@@ -18,6 +19,11 @@ const notes = "cue 1 set 1 @ 70 cue-only\n"
 
 const revised =
   "cue 1: Preset\n  1 @ 70\ncue 2\n  1 @ 50\n  12 @ 100\ncue 2.5 block: Storm\n  1 @ 0\n"
+
+const input_refusal = CommandResult {
+  exit_code: 2,
+  stderr: "cuesheet: --out would overwrite an input, so name another file\n",
+}
 
 fn with_tool(scene: fn()) {
   scenarios.run(
@@ -192,11 +198,7 @@ test "an input is never overwritten" with scenarios {
   out = each("show", "./show", "notes")
   force = each("", " --force")
   with_tool(() => {
-    expect run_command("show notes{force} --out {out}") == CommandResult {
-      exit_code: 2,
-      stderr: "cuesheet: --out would overwrite an input, so name another file\n",
-    }
-
+    expect run_command("show notes{force} --out {out}") == input_refusal
     expect read_file("show") == show
     expect read_file("notes") == notes
   })
@@ -219,6 +221,55 @@ test "my notes survive being named by --out, until I give --force" with scenario
 
     expect run_command("show.cues --out new.cues --force") == run_command("show.cues")
     expect read_file("new.cues") == cues
+  })
+}
+
+table Out       | path: Str   | file: Str {
+  cue_list      | "show"      | "show"
+  edits         | "notes"     | "notes"
+  old_list      | "old"       | "old"
+  respelled     | "./old"     | "old"
+  empty         | "empty"     | "empty"
+  free_name     | "new"       | "new"
+  link_to_edits | "to_notes"  | "notes"
+  link          | "to_old"    | "old"
+  link_to_link  | "to_to_old" | "old"
+  link_to_free  | "to_new"    | "new"
+}
+
+data Run { out: Out, has_edits: Bool, force: Bool }
+
+test "in any series of runs, a file only changes if it's named with --force" (runs: List<Run>)
+    with scenarios {
+  with_tool(() => {
+    write_file("empty", "")
+    main_host().run_function(() => {
+      file_details.make_symlink("notes", "to_notes")
+      file_details.make_symlink("old", "to_old")
+      file_details.make_symlink("to_old", "to_to_old")
+      file_details.make_symlink("new", "to_new")
+    })
+
+    tidy = show.replace("full", "100").replace("off", "0")
+    var files: Map<Text, Text> =
+      Map.of_pairs([("show", show), ("notes", notes), ("old", "cue 9\n"), ("empty", "")])
+
+    for Run { out, has_edits, force } in runs {
+      inputs = if has_edits { "show notes" } else { "show" }
+      result = run_command("{inputs} --out {out.path}{if force { " --force" } else { "" }}")
+      if inputs.words().has(out.file) {
+        expect result == input_refusal
+      } else if has_edits and files["notes"] != notes {
+        expect result.exit_code == 1 and result.stdout == ""  // An earlier run replaced the edits.
+      } else if files.has(out.file) and not force {
+        expect result == refusal(out.path)
+      } else {
+        expect result.exit_code == 0
+        files[out.file] = if has_edits { revised } else { tidy }
+      }
+
+      for other in Out.all { expect read_file(other.file) == files.get(other.file) }
+    }
   })
 }
 
