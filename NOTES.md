@@ -1,9 +1,7 @@
 # Notes
 
 ## Open questions about the spec
-- **Should `--out` refuse a file that's there already?** Here it replaces any file but that run's
-  inputs, so that a command can be run again. But `cuesheet show.cues --out notes.edits` then
-  replaces the edits with no warning. The alternative is to ask for a `--force`.
+None.
 
 ## Rules that must always hold
 1. The sheet shows each channel at the level that was last recorded for it, or off if there's none,
@@ -15,7 +13,10 @@
 4. My cue-only edit changes the look of no other cue.
 5. An edit never overwrites or removes a level that I recorded in another cue.
 6. The revised list, when it's read again, gives the sheet that I was shown.
-7. A mistake in either file writes nothing, and the files that a run reads are never overwritten.
+7. A file that was there before the run is never overwritten, unless I name it with `--out` and also
+   give `--force`.
+8. The files that a run reads are never overwritten, and a mistake in either writes nothing, even
+   with `--force`.
 
 ## Other rules
 - The sheet lists the channels that some cue of the revised list records, in ascending order.
@@ -36,3 +37,7 @@
   edits. A cue that's deleted and inserted again counts as the same cue.
 - With `--out`, the list is saved before anything is printed, so `| head` doesn't lose it.
 - With `--out` and no edits, the list is saved in its tidy form.
+- An `--out` that names an input is reported first, then a mistake in either file, and only then an
+  output file that's there already.
+- `/dev/stdout`, `/dev/stderr`, `/dev/fd/N` and a link straight to one need no `--force`, even if
+  the shell has sent them to a file. But `--out f > f` does, since the shell has made `f` by then.

@@ -9,9 +9,15 @@ cue-only changes, says what changed, and writes out the revised list.
     ./cuesheet examples/show.cues examples/notes.edits --out revised.cues
 
 It prints the sheet. Given edits, it then prints their summary, and then the revised list, unless
-`--out` names a file to save that in. `--out` replaces a file that's there already, but can't name
-either input. The exit code is 1 for a mistake in a file, which is reported with its line, and 2 for
-a wrong command line or a file that can't be read or written, or isn't UTF-8.
+`--out` names a file to save that in.
+
+If that file is there already, even if it's empty or is reached by a link, the run is refused. Add
+`--force` to replace it. Even then, `--out` can't name either input. A pipe, `/dev/null` and
+`/dev/stdout` need no `--force`.
+
+The exit code is 1 for a mistake in a file, which is reported with its line. It's 2 for a wrong
+command line, such as `--force` without `--out`, for an `--out` that's refused, and for a file that
+can't be read or written, or isn't UTF-8.
 
 ## The cue list
 
@@ -118,6 +124,9 @@ For the command:
 - The sheet, the summary and the revised list are all made from the list that the edits left.
 - The only file that's written is the one that `--out` names. That it's neither input is checked on
   every run, before the inputs are read, and it's proved that the check can't be skipped.
+- Without `--force`, that no ordinary file is there is checked just before the save, and it's proved
+  that this check can't be skipped either. Telling a stream such as `/dev/stdout` from an ordinary
+  file is only tested.
 
 The rest is only tested:
 

@@ -21,7 +21,7 @@ data Options {
 
 Options is cli.Cli { cues as "CUES", edits as "EDITS", out as "-o --out FILE" }
 
-type Failure = bad_file(name: Text, Mistake) | out_is_input
+type Failure = bad_file(name: Text, Mistake) | out_is_input | out_exists(name: Text)
 
 spec fn are_inputs_accepted(options: Options) -> Bool {
   cue_file.parse returned _ and (options.edits is none or revision.revise returned _)
@@ -103,9 +103,7 @@ fn run(options: Options) {
   }
 
   // This comes before the printing, since a reader such as `head` can end the program.
-  if options.out is some(out) {
-    io.save_or_print(out.path(), add => add(cue_file.write(revised.list)))
-  }
+  if options.out is some(out) { save(out, cue_file.write(revised.list), options.force) }
 
   io.with_stdout(add => {
     sheet.write(revised.list, add)
@@ -117,9 +115,19 @@ fn run(options: Options) {
   })
 }
 
+fn save(out: cli.File, text: Str, force: Bool) {
+  if not force and is_ordinary_file(out) { fail Failure.out_exists("{out}") }
+
+  io.save_or_print(out.path(), add => add(text))
+}
+
 fn is_input(out: Path, options: Options) -> Bool {
   io.is_same_file(out, options.cues.path())
     or (options.edits is some(edits) and io.is_same_file(out, edits.path()))
+}
+
+fn is_ordinary_file(out: cli.File) -> Bool {
+  io.stat(out.path()) is some(stat) and stat.kind is :file and not is_stream(out)
 }
 
 // /dev/stdout and its like look like ordinary files once the shell has sent them to one. But a save
@@ -155,6 +163,8 @@ fn main() -> u8 {
         report_error(1, "{name}:{mistake.line_number}: {mistake.message}")
       Failure(:out_is_input) =>
         report_error(2, "--out would overwrite an input, so name another file")
+      Failure(:out_exists(name)) =>
+        report_error(2, "{name} is there already, and --force would replace it")
       io.Error(e) => report_error(2, e.unquoted())
     }
   }

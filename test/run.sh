@@ -54,3 +54,59 @@ expect_text err 'would overwrite an input'
 expect_exit 2 "$PROGRAM" /dev/stdin edits --out show < show
 expect_text err 'would overwrite an input'
 diff original show
+
+# Without --force, an ordinary file is refused and left alone, however it's reached.
+mkdir folder
+printf 'mine\n' > folder/mine
+ln -s folder/mine to_mine
+ln -s "$PWD/to_mine" folder/to_link
+ln folder/mine hard_mine
+for name in folder/mine to_mine folder/to_link hard_mine "/dev/..$PWD/folder/mine"; do
+  expect_exit 2 "$PROGRAM" show edits --out "$name"
+  expect_text err "$name is there already, and --force would replace it"
+  test ! -s out
+done
+
+# That's so even if standard output goes to the same file.
+for name in folder/mine to_mine; do
+  expect_exit 2 sh -c '"$PROGRAM" show edits --out "$1" >> folder/mine' sh "$name"
+done
+echo mine | diff - folder/mine
+
+# With --force, the file that a link leads to is replaced, and the link stays.
+expect_exit 0 "$PROGRAM" --force show edits --out to_mine
+diff expected folder/mine
+test -L to_mine
+
+# These need no --force: a link to no file yet, /dev/null and a pipe.
+ln -s folder/later to_later
+expect_exit 0 "$PROGRAM" show edits --out to_later
+diff expected folder/later
+test -L to_later
+
+expect_exit 0 "$PROGRAM" show edits --out /dev/null
+cp out sheet
+
+mkfifo pipe
+timeout 60 cat pipe > piped &
+expect_exit 0 "$PROGRAM" show edits --out pipe
+wait
+diff expected piped
+
+# Nor does a stream, whether it goes to a pipe or to a file, and what's in that file stays.
+cat expected sheet > list_and_sheet
+ln -s /dev/stdout to_stdout
+for name in /dev/stdout /dev/fd/1 to_stdout; do
+  "$PROGRAM" show edits --out "$name" | diff list_and_sheet -
+  expect_exit 0 "$PROGRAM" show edits --out "$name"
+  diff list_and_sheet out
+
+  cp show log
+  "$PROGRAM" show edits --out "$name" >> log
+  cat show list_and_sheet | diff - log
+done
+
+expect_exit 0 "$PROGRAM" show edits --out /dev/stderr
+diff expected err
+expect_exit 0 "$PROGRAM" show edits --out /dev/fd/3 3> third
+diff expected third
