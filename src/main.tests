@@ -1,5 +1,6 @@
 // These tests run the real main on a simulated machine.
 import file_details
+import sim
 import server/scenarios {
   CommandResult, check_all_or_nothing, check_concurrent, main_host, read_file, run_command,
   start_command, write_file,
@@ -296,4 +297,35 @@ test "whatever fails, the saved list is the old one or the new one" with scenari
 test "two runs at once act as if one ran after the other" with scenarios {
   other = each("show --out old --force", "old")
   with_tool(() => check_concurrent("show notes --out old --force", other))
+}
+
+test "of two runs at once that save to one new name, only one does" with scenarios {
+  with_tool(() => check_concurrent("show notes --out new", "show --out new"))
+}
+
+test "a file that another program makes during the run is kept" with scenarios {
+  last_operation = 30
+  operation = each(1..=last_operation)
+  with_tool(() => {
+    (result, was_free) = sim.pause_at_file_operation(
+      operation,
+      1m,
+      () => run_command("show notes --out new"),
+      _ => {
+        is_free = read_file("new") is none
+        if is_free { write_file("new", "mine") }
+        is_free
+      },
+    )
+
+    if operation == last_operation { expect was_free is none }  // So none was left out.
+
+    if was_free == true {
+      expect result == refusal("new")
+      expect read_file("new") == "mine"
+    } else {
+      expect result.exit_code == 0
+      expect read_file("new") == revised
+    }
+  })
 }
