@@ -41,3 +41,6 @@ None.
   output file that's there already.
 - `/dev/stdout`, `/dev/stderr`, `/dev/fd/N` and a link straight to one need no `--force`, even if
   the shell has sent them to a file. But `--out f > f` does, since the shell has made `f` by then.
+- Without `--force`, a file that takes a new name during the run is kept, and the run is refused.
+  Through a link that led to no file, one that arrives during the save itself is replaced.
+- A run with `--force` may exit with 2 and "it's busy" while another is saving to the same new name.

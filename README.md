@@ -124,9 +124,9 @@ For the command:
 - The sheet, the summary and the revised list are all made from the list that the edits left.
 - The only file that's written is the one that `--out` names. That it's neither input is checked on
   every run, before the inputs are read, and it's proved that the check can't be skipped.
-- Without `--force`, that no ordinary file is there is checked just before the save, and it's proved
-  that this check can't be skipped either. Telling a stream such as `/dev/stdout` from an ordinary
-  file is only tested.
+- Without `--force`, the list is only saved in a way that can't replace a file, or after a check
+  has found no ordinary file there. Telling a stream such as `/dev/stdout` from an ordinary file is
+  only tested.
 
 The rest is only tested:
 
@@ -135,6 +135,7 @@ The rest is only tested:
 - The text of the sheet, the summary and the messages, and working out "What changed".
 - That the list does get saved, that a link to an input counts as that input, and that a crash
   leaves either the old output file or the new.
+- What happens when two runs save to the same file at once.
 
 The main test compares all that the command prints and saves, and the edits that it refuses, with a
 plain model, on generated shows of up to six cues and two channels. A script checks the blocks and

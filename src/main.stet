@@ -43,6 +43,13 @@ spec fn is_final(list: [Cue], options: Options) -> Bool {
   }
 }
 
+spec fn is_output(path: Path, options: Options) -> Bool {
+  options.out is some(out)
+    and path == out.path()
+    and io.is_same_file(path, options.cues.path()) returned false
+    and if options.edits is some(file) { io.is_same_file(path, file.path()) returned false }
+}
+
 // An ordinary file counts even if it's reached by a link, but not if it's behind a stream.
 spec fn is_clear_of_files(out: cli.File) -> Bool {
   last io.stat(path) returned found
@@ -51,16 +58,11 @@ spec fn is_clear_of_files(out: cli.File) -> Bool {
 }
 
 fn run(options: Options) {
-  claim never uses files except [files.read, io.save_or_print]
+  claim never uses files except [files.read, io.save_or_print, io.save_new]
 
   // The only file that's written is the one that --out names, and it was found to be neither input.
-  claim before io.save_or_print(target, _) {
-    target is some(path)
-      and options.out is some(out)
-      and path == out.path()
-      and io.is_same_file(path, options.cues.path()) returned false
-      and if options.edits is some(file) { io.is_same_file(path, file.path()) returned false }
-  }
+  claim before io.save_or_print(target, _) { target is some(path) and is_output(path, options) }
+  claim before io.save_new(path, _, _) { is_output(path, options) }
 
   // Without --force, a save that could replace a file has looked first, and found none.
   claim before io.save_or_print(_, _) {
@@ -69,6 +71,7 @@ fn run(options: Options) {
 
   // Nothing is saved or printed until both files are accepted.
   claim before io.save_or_print(_, _) { are_inputs_accepted(options) }
+  claim before io.save_new(_, _, _) { are_inputs_accepted(options) }
   claim before io.with_stdout(_) { are_inputs_accepted(options) }
   claim never uses Stdout except [io.save_or_print, io.with_stdout]
 
@@ -116,6 +119,15 @@ fn run(options: Options) {
 }
 
 fn save(out: cli.File, text: Str, force: Bool) {
+  if not force and not io.exists(out.path()) {
+    // Another program may still take the name first.
+    io.save_new(out.path(), text) catch io.Error { reason: :exists, .. } {
+      fail Failure.out_exists("{out}")
+    }
+
+    return
+  }
+
   if not force and is_ordinary_file(out) { fail Failure.out_exists("{out}") }
 
   io.save_or_print(out.path(), add => add(text))

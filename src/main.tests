@@ -294,6 +294,10 @@ test "whatever fails, the saved list is the old one or the new one" with scenari
   with_tool(() => check_all_or_nothing("show notes --out old --force", reads: ["old"]))
 }
 
+test "whatever fails, a new list is saved whole or not at all" with scenarios {
+  with_tool(() => check_all_or_nothing("show notes --out new", reads: ["new"]))
+}
+
 test "two runs at once act as if one ran after the other" with scenarios {
   other = each("show --out old --force", "old")
   with_tool(() => check_concurrent("show notes --out old --force", other))
@@ -301,6 +305,12 @@ test "two runs at once act as if one ran after the other" with scenarios {
 
 test "of two runs at once that save to one new name, only one does" with scenarios {
   with_tool(() => check_concurrent("show notes --out new", "show --out new"))
+}
+
+test "a run with --force gives way while another is saving to a new name" with scenarios {
+  with_tool(() => {
+    check_concurrent("show notes --out new", "show --out new --force", busy: ["busy"])
+  })
 }
 
 test "a file that another program makes during the run is kept" with scenarios {
