@@ -79,6 +79,9 @@ give a sheet that ends like this, and this summary:
     cue 3: channel 2 was 0, now 80
     1 cue looks the same as before.
 
+In "What changed", a cue's channels share a line if they had the same level before and have the same
+level now, as in `cue 21: channels 1-4,7-8,20 were 50, now 60`.
+
 ## What's proved, and what's tested
 
 The proofs start from the cues and edits as they were read, and end before they're turned into text.
@@ -138,5 +141,5 @@ The rest is only tested:
 - What happens when two runs save to the same file at once.
 
 The main test compares all that the command prints and saves, and the edits that it refuses, with a
-plain model, on generated shows of up to six cues and two channels. A script checks the blocks and
+plain model, on generated shows of up to six cues and three channels. A script checks the blocks and
 the revised list on a show of 2,000 cues and 1,000 channels.

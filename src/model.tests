@@ -1,18 +1,19 @@
 // Compares the whole command with a plain model, which shares no code with it. The model works the
 // other way round: it stores each cue's full look, edits the looks as the spec says, and only then
 // records whichever levels those looks need.
+import arrays
 import server/scenarios { CommandResult, read_file, run_command }
 import ./main
 
 // These ranges are small, so that edits often meet each other.
 type Number = Int where 0 <= it <= 5
-type Light = Int where 0 <= it <= 1
+type Light = Int where 0 <= it <= 2
 type Brightness = Int where 0 <= it <= 2
 
 // Each of those is a position in one of these. The entries differ in width, and sort wrongly
 // as text.
 const cue_names: List<Text> = ["0", "0.005", "1.25", "1.3", "9", "10"]
-const channel_names: List<Text> = ["9", "10"]
+const channel_names: List<Text> = ["9", "10", "11"]
 const level_names: List<Text> = ["0", "5", "100"]
 
 // `suffix` is how the label ends a line.
@@ -23,11 +24,21 @@ table Label | suffix: Str {
 }
 
 type Step = set(Light, Brightness) | clear(Light) | insert(Label) | delete | block | unblock
-data Drawn { label: Label, is_block: Bool, first: Brightness?, second: Brightness? }
-data Row { number: Int, label: Label, is_block: Bool, look: [Int; 2], is_own: [Bool; 2] }
+data Drawn { label: Label, is_block: Bool, levels: [Brightness?; 3] }
+data Row { number: Int, label: Label, is_block: Bool, look: [Int; 3], is_own: [Bool; 3] }
 
-fn look_before(rows: [Row], at: Int) -> [Int; 2] {
-  if at == 0 { [0, 0] } else { rows[at - 1].look }
+fn lights_phrase(lights: [Int]) -> Text {
+  match lights {
+    [light] => "channel {channel_names[light]}"
+    [0, 1] => "channels 9-10"
+    [0, 2] => "channels 9,11"
+    [1, 2] => "channels 10-11"
+    else => "channels 9-11"
+  }
+}
+
+fn look_before(rows: [Row], at: Int) -> [Int; 3] {
+  if at == 0 { [0, 0, 0] } else { rows[at - 1].look }
 }
 
 fn paint(edit rows: List<Row>, at: Int, light: Int, level: Int, is_cue_only: Bool) {
@@ -41,7 +52,7 @@ fn paint(edit rows: List<Row>, at: Int, light: Int, level: Int, is_cue_only: Boo
 // Returns the summary's lines for the levels that it adds.
 fn record_needed_levels(edit rows: List<Row>) -> Text {
   var text = ""
-  for light in 0..2 {
+  for light in 0..3 {
     for at in 0..rows.size {
       row = rows[at]
       if row.is_own[light] or row.look[light] == look_before(rows, at)[light] { continue }
@@ -95,11 +106,11 @@ fn take_step(edit rows: List<Row>, number: Int, step: Step, is_cue_only: Bool) {
       rows[at].is_own[light] = false
     }
     :insert(label) => {
-      row = Row { number, label, is_block: false, look: inherited, is_own: [false, false] }
+      row = Row { number, label, is_block: false, look: inherited, is_own: [false; 3] }
       rows.insert(at, row)
     }
     :delete => {
-      for light in 0..2 { paint(edit rows, at, light, inherited[light], is_cue_only) }
+      for light in 0..3 { paint(edit rows, at, light, inherited[light], is_cue_only) }
       _ = rows.remove(at)
     }
     :block | :unblock => rows[at].is_block = step is :block
@@ -114,7 +125,7 @@ fn list_text(rows: [Row]) -> Text {
   var text = ""
   for row in rows {
     text.add(heading(row))
-    for light in 0..2 {
+    for light in 0..3 {
       if row.is_own[light] {
         text.add("  {channel_names[light]} @ {level_names[row.look[light]]}\n")
       }
@@ -130,7 +141,7 @@ fn sheet_text(rows: [Row]) -> Text {
   var pages = List<Text>()
   for at, row in rows {
     var page = "{heading(row)}  channel  level  from\n"
-    for light in 0..2 {
+    for light in 0..3 {
       if not rows.any(other => other.is_own[light]) { continue }
       source = match rows[..at + 1].last_where(other => other.is_own[light]) {
         none => "never set"
@@ -164,10 +175,16 @@ fn changes_text(before: [Row], after: [Row]) -> Text {
         }
 
         if was.look == now.look { same += 1 }
-        for light in 0..2 {
+        for light in 0..3 {
           if was.look[light] == now.look[light] { continue }
-          levels = "was {level_names[was.look[light]]}, now {level_names[now.look[light]]}"
-          text.add("cue {cue_names[number]}: channel {channel_names[light]} {levels}\n")
+          alike = [0, 1, 2].filter(other => {
+            was.look[other] == was.look[light] and now.look[other] == now.look[light]
+          })
+
+          if alike[0] != light { continue }
+          subject = "{lights_phrase(alike)} {if alike.size == 1 { "was" } else { "were" }}"
+          levels = "{level_names[was.look[light]]}, now {level_names[now.look[light]]}"
+          text.add("cue {cue_names[number]}: {subject} {levels}\n")
         }
       }
     }
@@ -187,8 +204,8 @@ test "the sheet, the revised list, the summary and a refusal match the model" (
       number: at + 1,
       label: cue.label,
       is_block: cue.is_block,
-      look: [cue.first else inherited[0], cue.second else inherited[1]],
-      is_own: [cue.first is not none, cue.second is not none],
+      look: arrays.map([0, 1, 2], light => cue.levels[light] else inherited[light]),
+      is_own: arrays.map(cue.levels, level => level is not none),
     })
   }
 

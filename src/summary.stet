@@ -2,6 +2,7 @@
 import printf
 import ./cues { Channel, Cue, Level, Look, is_look, number_text }
 import ./revision { Applied, Revision }
+import ./syntax
 
 pub fn write<E>(original: [Cue], revised: Revision, add: fn([u8]) fails E) {
   add("# {revised.applied.size.with_noun("edit", "edits")} applied\n")
@@ -48,9 +49,13 @@ fn write_differences<E>(before: [Cue], after: [Cue], add: fn([u8]) fails E) {
       }
 
       changed = channels.filter(channel => level(old_look, channel) != level(new_look, channel))
-      for channel in changed {
-        (was, now) = (level(old_look, channel), level(new_look, channel))
-        add("cue {number}: channel {channel} was {was}, now {now}\n")
+      groups = changed.group_by(channel => (level(old_look, channel), level(new_look, channel)))
+      for (was, now), group in groups {
+        if group is [channel] {
+          add("cue {number}: channel {channel} was {was}, now {now}\n")
+        } else {
+          add("cue {number}: channels {syntax.channels_text(group)} were {was}, now {now}\n")
+        }
       }
 
       if changed.is_empty() { unchanged += 1 }

@@ -54,3 +54,16 @@ test "edits that cancel out change nothing" {
   expect summarize("cue 1; 1@50; cue 2", "cue 1 set 1@5; cue 1 set 1@50")
     .ends_with("# What changed\n2 cues look the same as before.\n")
 }
+
+test "channels share a line if they had the same level and have the same level now" {
+  list = "cue 1; 1@50; 2@40; 3@50; 4@50; 5@50; 6@50; 10@50; 11@40; 12@60; cue 2 block"
+  edits = [11, 10, 4, 3, 2, 1, 12].map(channel => "cue 1 set {channel}@60; ").join("")
+  expect summarize(list, "{edits}cue 1 set 5@70").ends_with("""
+    # What changed
+    cue 1: channels 1,3-4,10 were 50, now 60
+    cue 1: channels 2,11 were 40, now 60
+    cue 1: channel 5 was 50, now 70
+    1 cue looks the same as before.
+
+    """)
+}

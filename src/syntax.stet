@@ -58,6 +58,22 @@ pub fn Line.channel(self, word: Str) -> Channel {
   fail @mistake("expected a channel number from 1 up, but found '{word}'")
 }
 
+// Writes rising channels as a list, in which neighbors become a range, as in 1-4,7-8,20.
+pub fn channels_text(channels: [Channel]) -> Text {
+  var text = ""
+  for at, channel in channels {
+    follows_neighbor = at > 0 and channels[at - 1] == channel - 1
+    precedes_neighbor = at + 1 < channels.size and channels[at + 1] - 1 == channel
+    if not follows_neighbor {
+      text.add(if at == 0 { "{channel}" } else { ",{channel}" })
+    } else if not precedes_neighbor {
+      text.add("-{channel}")
+    }
+  }
+
+  text
+}
+
 pub fn Line.level(self, word: Str) -> Level {
   if word == "full" { return 100 }
   if word == "off" { return 0 }

@@ -38,3 +38,7 @@ test "however lines end, each is read by itself, or the file is refused at the f
 
   expect read_lines(text) == expected
 }
+
+expect channels_text([5]) == "5"
+expect channels_text([1, 3, 5]) == "1,3,5"
+expect channels_text([1, 2, 3, 4, 7, 8, 20]) == "1-4,7-8,20"
