@@ -34,6 +34,10 @@ percentage, `full` or `off`, and a channel is off until it's first set. A label 
 runs to the end of its line. Anywhere else, `#` starts a comment. The revised list keeps labels, but
 not comments.
 
+A level may be given to a list of channels and ranges, in any order and with no spaces, as in
+`20,1-12 @ 50`. A range includes both ends, and can't fall. A list can't name a channel twice, or
+have over 10,000 of them. The revised list has one channel to a line.
+
 Careful: all that follows the colon is the label, so `cue 4: Act two block` isn't a block. Write
 `cue 4 block: Act two`.
 

@@ -3,7 +3,7 @@
 //     cue 1: Preset
 //       1 @ 50
 //     cue 2.5 block: Storm
-//       2 @ full
+//       2,5-8 @ full
 import ./cues { Cue, in_order, number_text }
 import ./syntax { Line }
 
@@ -15,7 +15,7 @@ pub fn parse(text: Str) -> List<Cue> {
     match line.words {
       ["cue", number] => add_cue(edit list, line, number, false)
       ["cue", number, "block"] => add_cue(edit list, line, number, true)
-      [channel, "@", level] => add_level(edit list, line, channel, level)
+      [channels, "@", level] => add_levels(edit list, line, channels, level)
       else => fail line.mistake("expected 'cue NUMBER [block] [: LABEL]' or 'CHANNEL @ LEVEL'")
     }
   }
@@ -36,20 +36,22 @@ fn add_cue(edit list: List<Cue>, line: Line, number_word: Str, is_block: Bool) {
   list.push(Cue { number, label: line.label, is_block })
 }
 
-fn add_level(edit list: List<Cue>, line: Line, channel_word: Str, level_word: Str) {
+fn add_levels(edit list: List<Cue>, line: Line, channels_word: Str, level_word: Str) {
   claim if in_order(old list) { in_order(list) }
 
   line.refuse_label()
-  channel = line.channel(channel_word)
+  channels = line.channels(channels_word)
   level = line.level(level_word)
   if list.is_empty() { fail line.mistake("this level comes before the first cue") }
 
   edit cue = list[list.size - 1]
-  if cue.levels.has(channel) {
-    fail line.mistake("cue {number_text(cue.number)} already has a level for channel {channel}")
-  }
+  for channel in channels {
+    if cue.levels.has(channel) {
+      fail line.mistake("cue {number_text(cue.number)} already has a level for channel {channel}")
+    }
 
-  cue.levels[channel] = level
+    cue.levels[channel] = level
+  }
 }
 
 // Returns the line that starts a cue.

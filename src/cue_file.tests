@@ -51,10 +51,49 @@ test "a bad cue number is refused" {
 }
 
 test "a bad channel is refused" {
-  word = each("0", "-1", "1.5", "1-4", "99999999999999999999")
+  word = each(
+    "0",
+    "-1",
+    "1.5",
+    "99999999999999999999",
+    "0-4",
+    "1-",
+    "1--4",
+    "1-2-3",
+    "1,",
+    ",1",
+    "1,,2",
+    "1,+2",
+  )
   expect mistake_in("cue 1\n{word} @ 5")
     == "2: expected a channel number from 1 up, but found '{word}'"
 }
+
+test "a line may give its level to a list of channels, which is written one to a line" {
+  expect write(parse("cue 1\n20,1-3,7-7 @ 50\n4,5@off"))
+    == "cue 1\n  1 @ 50\n  2 @ 50\n  3 @ 50\n  4 @ 0\n  5 @ 0\n  7 @ 50\n  20 @ 50\n"
+}
+
+expect mistake_in("cue 1\n1-4 @ 5\n9,3 @ 5") == "3: cue 1 already has a level for channel 3"
+expect mistake_in("cue 1\n4-3 @ 5") == "2: a range of channels can't fall, but 4-3 does"
+expect mistake_in("cue 1\n3,9,1-4 @ 5") == "2: channel 3 is named twice"
+
+test "a list of channels has no spaces" {
+  expect mistake_in("cue 1\n{each("1, 2", "1 ,2", "1 - 2", "1 2")} @ 5")
+    == "2: expected 'cue NUMBER [block] [: LABEL]' or 'CHANNEL @ LEVEL'"
+}
+
+test "a list may have 10,000 channels, and a cue more than that" {
+  list = parse("cue 1\n{each("1-10000", "20000,1-9999", "1-9999,20000")} @ 5\n30000 @ 6")
+  expect list[0].levels.size == 10_001
+}
+
+test "a list of over 10,000 channels is refused" {
+  word = each("1-10001", "20000,1-10000", "1-10000,20000", "1-9223372036854775807")
+  expect mistake_in("cue 1\n{word} @ 5") == "2: a list can't have over 10,000 channels"
+}
+
+expect parse("cue 1\n9223372036854775806-9223372036854775807 @ 5")[0].levels.size == 2
 
 test "a bad level is refused" {
   word = each("101", "-1", "5.5", "half")
@@ -81,7 +120,7 @@ test "a written list reads back the same" (
 }
 
 test "a damaged list is refused, or is one that reads back the same" (position: u8, byte: u8) {
-  var bytes = copy "# a\ncue 1: x\n 1 @ 50\n 2@full\ncue 2.5 block\n 1 @ off # b\n".bytes
+  var bytes = copy "# a\ncue 1: x\n 1 @ 50\n 2-4,7@full\ncue 2.5 block\n 1 @ off # b\n".bytes
   bytes[Int(position) % bytes.size] = byte
   list = parse(bytes.utf8_lossy()) catch Mistake(_) { return }
   expect parse(write(list)) == list

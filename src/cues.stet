@@ -4,6 +4,7 @@
 pub type Thousandths = Decimal(3)
 pub type CueNumber = Thousandths where it >= 0
 pub type Channel = Int where it >= 1
+pub type Channels = List<Channel> where every i in 1..it.size { it[i - 1] < it[i] }
 pub type Level = Int where 0 <= it <= 100  // This is a percentage, and 0 is off.
 
 pub data Cue {

@@ -1,5 +1,7 @@
 // What cue lists and files of edits have in common: their lines, their numbers and their mistakes.
-import ./cues { Channel, CueNumber, Level, Thousandths }
+import ./cues { Channel, Channels, CueNumber, Level, Thousandths }
+
+const max_listed_channels = 10_000
 
 pub data Mistake { line_number: Int, message: Text }
 
@@ -57,6 +59,36 @@ pub fn Line.channel(self, word: Str) -> Channel {
 
   fail @mistake("expected a channel number from 1 up, but found '{word}'")
 }
+
+// Reads a list of channels and ranges, such as 20,1-12.
+pub fn Line.channels(self, word: Str) -> Channels {
+  var channels = List<Channel>()
+  for part in word.split(',') {
+    (low_word, high_word) = part.cut('-')
+    (some(low), some(high)) = (read_channel(low_word), read_channel(high_word else low_word))
+      else fail @mistake("expected a channel number from 1 up, but found '{word}'")
+
+    if high < low {
+      fail @mistake("a range of channels can't fall, but {part} does")
+    }
+
+    // This comes before the range is expanded, since it may be too long to hold.
+    if high - low >= max_listed_channels - channels.size {
+      fail @mistake("a list can't have over {max_listed_channels.with_commas()} channels")
+    }
+
+    for channel in low..=high { channels.push(channel) }
+  }
+
+  channels.sort()
+  for i in 1..channels.size {
+    if channels[i - 1] == channels[i] { fail @mistake("channel {channels[i]} is named twice") }
+  }
+
+  channels
+}
+
+fn read_channel(word: Str) -> Channel? { Channel.of(try word.parse_digits(10)) }
 
 // Writes rising channels as a list, in which neighbors become a range, as in 1-4,7-8,20.
 pub fn channels_text(channels: [Channel]) -> Text {

@@ -42,3 +42,10 @@ test "however lines end, each is read by itself, or the file is refused at the f
 expect channels_text([5]) == "5"
 expect channels_text([1, 3, 5]) == "1,3,5"
 expect channels_text([1, 2, 3, 4, 7, 8, 20]) == "1-4,7-8,20"
+
+type Light = Int where 1 <= it <= 12
+
+test "a written list of channels reads back the same" (first: Light, more: List<Light>) {
+  channels: List<Channel> = Set.of(more + [first]).keys().sorted().map(light => Channel(light))
+  expect Line { number: 1, words: [], label: "" }.channels(channels_text(channels)) == channels
+}
