@@ -53,6 +53,9 @@ Each line is one edit, and they apply in order.
 | `cue 2.5 insert: Lightning` | Adds a cue that looks like the one before it. The label is optional. |
 | `cue 4 block`, `cue 4 unblock` | Protects the cue's look from the edits below this line, or stops doing so. |
 
+`set` and `clear` take a list of channels too, as in `cue 2 clear 20,1-12`. A `clear` is only refused
+if there's nothing at all to remove.
+
 A `set`, `clear` or `delete` carries forward until it meets a block or the channel's next recorded
 level. If it would change a level that the block inherited, the block is given that level as its
 own. End the line with `cue-only` to stop the change at the very next cue in the same way. That

@@ -1,6 +1,6 @@
 // Reads a file of edits, which has one on each line:
 //
-//     cue 2 set 5 @ 70 cue-only
+//     cue 2 set 5,7-9 @ 70 cue-only
 //     cue 2.5 insert: Lightning
 import ./edits { Action, Edit }
 import ./levels { Reach }
@@ -23,8 +23,8 @@ fn parse_edit(line: Line) -> Edit {
   is_cue_only = line.words[line.words.size - 1] == "cue-only"
   reach: Reach = if is_cue_only { :cue_only } else { :tracking }
   action: Action = match line.words[2..line.words.size - if is_cue_only { 1 } else { 0 }] {
-    ["set", channel, "@", level] => :set(line.channel(channel), line.level(level), reach)
-    ["clear", channel] => :clear(line.channel(channel), reach)
+    ["set", channels, "@", level] => :set(line.channels(channels), line.level(level), reach)
+    ["clear", channels] => :clear(line.channels(channels), reach)
     ["delete"] => :delete(reach)
     ["insert"] => :insert(line.label)
     ["block"] => :block

@@ -3,10 +3,13 @@ import ./syntax { Mistake }
 fn actions(text: Str) -> List<Action> { parse(text).map(entry => entry.request.action) }
 
 expect actions("cue 1 set 5 @ 70\ncue 1 set 5@full cue-only # louder")
-  == [:set(5, 70, :tracking), :set(5, 100, :cue_only)]
+  == [:set([5], 70, :tracking), :set([5], 100, :cue_only)]
 
 expect actions("cue 1 clear 5\ncue 1 clear 5 cue-only")
-  == [:clear(5, :tracking), :clear(5, :cue_only)]
+  == [:clear([5], :tracking), :clear([5], :cue_only)]
+
+expect actions("cue 1 set 20,1-3 @ 70\ncue 1 clear 5-5,4")
+  == [:set([1, 2, 3, 20], 70, :tracking), :clear([4, 5], :tracking)]
 
 expect actions("cue 1 delete\ncue 1 delete cue-only") == [:delete(:tracking), :delete(:cue_only)]
 expect actions("cue 1 insert\ncue 2 insert: Song #2") == [:insert(""), :insert("Song #2")]

@@ -1,17 +1,17 @@
 // The edits that a designer can make, and what each promises about the other cues.
-import ./cues { Channel, Cue, CueNumber, Level, in_order, level_in }
+import ./cues { Channel, Channels, Cue, CueNumber, Level, in_order, level_in }
 import ./levels { Reach, reaches }
 
 pub type Action =
-  | set(Channel, Level, Reach)
-  | clear(Channel, Reach)
+  | set(Channels, Level, Reach)
+  | clear(Channels, Reach)
   | insert(label: Text)
   | delete(Reach)
   | block
   | unblock
 
 pub data Edit { cue: CueNumber, action: Action }
-pub type Refusal = no_such_cue | cue_exists | not_recorded(Channel)
+pub type Refusal = no_such_cue | cue_exists | not_recorded(Channels)
 
 // A level that an edit added to a later cue, so that the cue looks as it did.
 pub data Hold { cue: CueNumber, is_block: Bool, channel: Channel, level: Level }
@@ -52,8 +52,8 @@ spec fn is_edited(was: Cue, now: Cue, action: Action) -> Bool {
   now.is_block == (action is :block or (was.is_block and action is not :unblock))
     and every channel: Channel {
       match action {
-        :set(named, level, _) if named == channel => now.levels.get(channel) == level
-        :clear(named, _) if named == channel => not now.levels.has(channel)
+        :set(named, level, _) if named.has(channel) => now.levels.get(channel) == level
+        :clear(named, _) if named.has(channel) => not now.levels.has(channel)
         else => now.levels.get(channel) == was.levels.get(channel)
       }
     }
@@ -75,9 +75,9 @@ spec fn is_new(list: [Cue], at: Int, label: Str) -> Bool {
 spec fn level_after(list: [Cue], at: Int, action: Action, other: Int, channel: Channel) -> Int {
   inherited = level_in(list, at - 1, channel)
   match action {
-    :set(named, level, reach) if named == channel and reaches(list, at, other, channel, reach) =>
+    :set(named, level, reach) if named.has(channel) and reaches(list, at, other, channel, reach) =>
       level
-    :clear(named, reach) if named == channel and reaches(list, at, other, channel, reach) =>
+    :clear(named, reach) if named.has(channel) and reaches(list, at, other, channel, reach) =>
       inherited
     :delete(reach) if reaches(list, at, other, channel, reach) => inherited
     else => level_in(list, other, channel)
@@ -124,7 +124,9 @@ spec fn has_rising_channels(holds: [Hold]) -> Bool {
 
 spec fn is_allowed(list: [Cue], request: Edit) -> Bool {
   match request.action {
-    :clear(channel, _) => any cue in list { cue.number == request.cue and cue.levels.has(channel) }
+    :clear(channels, _) => any cue in list {
+      cue.number == request.cue and any channel in channels { cue.levels.has(channel) }
+    }
     :insert(_) => every cue in list { cue.number != request.cue }
     :set(_, _, _) | :delete(_) | :block | :unblock => any cue in list { cue.number == request.cue }
   }
@@ -198,11 +200,13 @@ pub fn apply(edit list: List<Cue>, request: Edit) -> List<Hold> {
   claim if succeeds { has_rising_channels(result) }
 
   match request.action {
-    :set(channel, level, reach) => change(edit list, find(list, request.cue), channel, level, reach)
-    :clear(channel, reach) => {
+    :set(channels, level, reach) =>
+      change_all(edit list, find(list, request.cue), channels, level, reach)
+    :clear(channels, reach) => {
       at = find(list, request.cue)
-      if not list[at].levels.has(channel) { fail Refusal.not_recorded(channel) }
-      change(edit list, at, channel, none, reach)
+      is_recorded = channels.any(channel => list[at].levels.has(channel))
+      if not is_recorded { fail Refusal.not_recorded(channels) }
+      change_all(edit list, at, channels, none, reach)
     }
     :insert(label) => {
       at = list.find_where(cue => cue.number >= request.cue) else list.size
@@ -240,57 +244,65 @@ fn insert(edit list: List<Cue>, at: Size, number: CueNumber, label: Str) {
 fn delete(edit list: List<Cue>, at: Size, reach: Reach) -> List<Hold> {
   require at < list.size
 
-  holds = clear_all(edit list, at, reach)
+  holds = change_all(edit list, at, list[at].levels.keys().sorted(), none, reach)
   remove_empty(edit list, at)
   holds
 }
 
-fn clear_all(edit list: List<Cue>, at: Size, reach: Reach) -> List<Hold> {
+// Changing one channel leaves the others alone, so each is changed as if it were the only one.
+fn change_all(
+  edit list: List<Cue>,
+  at: Size,
+  channels: Channels,
+  level: Level?,
+  reach: Reach,
+) -> List<Hold> {
   require at < list.size
   claim only_edits(old list, list, at, reach)
-  claim every channel: Channel { not list[at].levels.has(channel) }
-  claim every i in 0..list.size {
-    every channel: Channel {
-      level_in(list, i, channel) == level_after(old list, at, :delete(reach), i, channel)
-    }
-  }
-
+  claim is_changed(old list, list, at, channels, level, reach)
   claim are_holds(result, old list, list, at, reach)
 
   var holds = List<Hold>()
-  channels = list[at].levels.keys().sorted()
-  prove every i in 0..list.size {
-    every channel: Channel {
-      if reaches(list, at, i, channel, reach) {
-        level_in(list, i, channel) == level_in(list, at, channel)
-      }
-    }
-  }
-
   for done, channel in channels {
-    invariant every left, _ in list[at].levels { channels[done..].has(left) }
     invariant only_edits(old list, list, at, reach)
+    invariant is_changed(old list, list, at, channels[..done], level, reach)
     invariant are_holds(holds, old list, list, at, reach)
     invariant every hold in holds {
       every left in channels[done..] { hold.channel < left }
     }
 
-    invariant every left in channels[done..] { list[at].levels.has(left) }
-    invariant every i in 0..list.size {
-      every other: Channel {
-        if list[at].levels.has(other) {
-          list[i].levels.get(other) == (old list)[i].levels.get(other)
-            and level_in(list, i, other) == level_in(old list, i, other)
-        } else {
-          level_in(list, i, other) == level_after(old list, at, :delete(reach), i, other)
-        }
-      }
-    }
-
-    holds.append(change(edit list, at, channel, none, reach))
+    holds.append(change(edit list, at, channel, level, reach))
   }
 
   holds
+}
+
+// Whether these channels have the level, as far as it's meant to show, and the rest are as they
+// were.
+spec fn is_changed(
+  before: [Cue],
+  after: [Cue],
+  at: Int,
+  channels: [Channel],
+  level: Level?,
+  reach: Reach,
+) -> Bool {
+  before.size == after.size and every i in 0..before.size {
+    every channel: Channel {
+      if channels.has(channel) {
+        (i != at or after[i].levels.get(channel) == level)
+          and level_in(after, i, channel)
+            == if reaches(before, at, i, channel, reach) {
+              level else level_in(before, at - 1, channel)
+            } else {
+              level_in(before, i, channel)
+            }
+      } else {
+        after[i].levels.get(channel) == before[i].levels.get(channel)
+          and level_in(after, i, channel) == level_in(before, i, channel)
+      }
+    }
+  }
 }
 
 // Whether the lists differ only as edits to the levels of the cue at `at` may make them.

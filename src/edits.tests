@@ -6,30 +6,30 @@ fn read(text: Str) -> List<Cue> { cue_file.parse(text.replace(";", "\n")) }
 test "a cue is protected from when it's made a block until it's unblocked" {
   var list = read("cue 1; cue 2")
   _ = apply(edit list, Edit { cue: 2, action: :block })
-  expect apply(edit list, Edit { cue: 1, action: :set(1, 70, :tracking) })
+  expect apply(edit list, Edit { cue: 1, action: :set([1], 70, :tracking) })
     == [Hold { cue: 2, is_block: true, channel: 1, level: 0 }]
 
   _ = apply(edit list, Edit { cue: 2, action: :unblock })
-  expect apply(edit list, Edit { cue: 1, action: :set(2, 30, :tracking) }).is_empty()
+  expect apply(edit list, Edit { cue: 1, action: :set([2], 30, :tracking) }).is_empty()
   expect list == read("cue 1; 1@70; 2@30; cue 2; 1@0")
 }
 
 test "clearing a level for one cue only moves it to the next" {
   var list = read("cue 1; 1@50; cue 2")
-  expect apply(edit list, Edit { cue: 1, action: :clear(1, :cue_only) })
+  expect apply(edit list, Edit { cue: 1, action: :clear([1], :cue_only) })
     == [Hold { cue: 2, is_block: false, channel: 1, level: 50 }]
   expect list == read("cue 1; cue 2; 1@50")
 }
 
 test "an edit that changes no level adds no restoring level" {
   var list = read("cue 1; 1@50; cue 2; cue 3; cue 4 block")
-  expect apply(edit list, Edit { cue: 2, action: :set(1, 50, each(Reach.all)) }).is_empty()
+  expect apply(edit list, Edit { cue: 2, action: :set([1], 50, each(Reach.all)) }).is_empty()
   expect list == read("cue 1; 1@50; cue 2; 1@50; cue 3; cue 4 block")
 }
 
 test "later inserts and deletes treat a restoring level as an ordinary one" {
   var list = read("cue 1; 1@50; cue 2; cue 3; cue 4")
-  _ = apply(edit list, Edit { cue: 2, action: :set(1, 70, :cue_only) })
+  _ = apply(edit list, Edit { cue: 2, action: :set([1], 70, :cue_only) })
   _ = apply(edit list, Edit { cue: 2.5, action: :insert("") })
   expect list == read("cue 1; 1@50; cue 2; 1@70; cue 2.5; cue 3; 1@50; cue 4")
 
@@ -40,7 +40,7 @@ test "later inserts and deletes treat a restoring level as an ordinary one" {
 test "an edit has to name a cue, or a level, that's there" {
   var list = read("cue 1; 1@50; cue 2")
   expect apply(edit list, Edit { cue: 1.5, action: :block }) fails :no_such_cue
-  expect apply(edit list, Edit { cue: 2, action: :clear(1, :tracking) }) fails :not_recorded(1)
+  expect apply(edit list, Edit { cue: 2, action: :clear([1], :tracking) }) fails :not_recorded([1])
 }
 
 test "an inserted cue goes in by its number, and records nothing" {
@@ -71,4 +71,28 @@ test "the last remaining cue can be deleted, even if it's a block" {
   var list = read("cue 1 block; 1@10")
   _ = apply(edit list, Edit { cue: 1, action: :delete(each(Reach.all)) })
   expect list.is_empty()
+}
+
+test "each channel of a list stops at its own place, and is reported in rising order" {
+  var list = read("cue 1; 3@70; cue 2; 2@5; cue 3 block")
+  expect apply(edit list, Edit { cue: 1, action: :set([1, 2, 3, 4], 70, :tracking) }) == [
+    Hold { cue: 3, is_block: true, channel: 1, level: 0 },
+    Hold { cue: 3, is_block: true, channel: 4, level: 0 },
+  ]
+  expect list == read("cue 1; 1-4@70; cue 2; 2@5; cue 3 block; 1,4@0")
+}
+
+test "clearing a list is only refused if the cue records none of it" {
+  var list = read("cue 1; 1@50; cue 2; 2,4@30")
+  expect apply(edit list, Edit { cue: 2, action: :clear([1, 3], :tracking) }) fails :not_recorded([
+    1, 3,
+  ])
+  _ = apply(edit list, Edit { cue: 2, action: :clear([1, 2, 3], :tracking) })
+  expect list == read("cue 1; 1@50; cue 2; 4@30")
+}
+
+test "a cue can be deleted even if it records more channels than a list may name" {
+  var list = read("cue 1; 1-10000@5; 10001@6; cue 2")
+  expect apply(edit list, Edit { cue: 1, action: :delete(:cue_only) }).size == 10_001
+  expect list == read("cue 2; 1-10000@5; 10001@6")
 }

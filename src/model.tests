@@ -7,7 +7,6 @@ import ./main
 
 // These ranges are small, so that edits often meet each other.
 type Number = Int where 0 <= it <= 5
-type Light = Int where 0 <= it <= 2
 type Brightness = Int where 0 <= it <= 2
 
 // Each of those is a position in one of these. The entries differ in width, and sort wrongly
@@ -23,7 +22,18 @@ table Label | suffix: Str {
   symbols   | ": Song #2: café @ 8"
 }
 
-type Step = set(Light, Brightness) | clear(Light) | insert(Label) | delete | block | unblock
+// `text` is how an edit names the channels, and `members` has their positions.
+table Lights | text: Str | members: List<Int> {
+  low        | "9"       | [0]
+  middle     | "10-10"   | [1]
+  high       | "11"      | [2]
+  lower      | "9-10"    | [0, 1]
+  outer      | "11,9"    | [0, 2]
+  upper      | "10,11"   | [1, 2]
+  all_three  | "11,9-10" | [0, 1, 2]
+}
+
+type Step = set(Lights, Brightness) | clear(Lights) | insert(Label) | delete | block | unblock
 data Drawn { label: Label, is_block: Bool, levels: [Brightness?; 3] }
 data Row { number: Int, label: Label, is_block: Bool, look: [Int; 3], is_own: [Bool; 3] }
 
@@ -70,8 +80,8 @@ fn record_needed_levels(edit rows: List<Row>) -> Text {
 fn step_text(number: Int, step: Step, is_cue_only: Bool) -> Text {
   suffix = if is_cue_only { " cue-only" } else { "" }
   words = match step {
-    :set(light, level) => "set {channel_names[light]} @ {level_names[level]}{suffix}"
-    :clear(light) => "clear {channel_names[light]}{suffix}"
+    :set(lights, level) => "set {lights.text} @ {level_names[level]}{suffix}"
+    :clear(lights) => "clear {lights.text}{suffix}"
     :insert(label) => "insert{label.suffix}"
     :delete => "delete{suffix}"
     :block => "block"
@@ -87,8 +97,8 @@ fn refusal(rows: [Row], number: Int, step: Step) -> Text? {
     (none, :insert(_)) => none
     (none, _) => "there is no cue {cue_names[number]}"
     (some(_), :insert(_)) => "there is already a cue {cue_names[number]}"
-    (some(row), :clear(light)) if not row.is_own[light] =>
-      "cue {cue_names[number]} has no level of its own for channel {channel_names[light]}"
+    (some(row), :clear(lights)) if not lights.members.any(light => row.is_own[light]) =>
+      "cue {cue_names[number]} has no level of its own for {lights_phrase(lights.members)}"
     (some(_), _) => none
   }
 }
@@ -97,11 +107,11 @@ fn take_step(edit rows: List<Row>, number: Int, step: Step, is_cue_only: Bool) {
   at = rows.count(row => row.number < number)
   inherited = look_before(rows, at)
   match step {
-    :set(light, level) => {
+    :set(lights, level) => for light in lights.members {
       paint(edit rows, at, light, level, is_cue_only)
       rows[at].is_own[light] = true
     }
-    :clear(light) => {
+    :clear(lights) => for light in lights.members {
       paint(edit rows, at, light, inherited[light], is_cue_only)
       rows[at].is_own[light] = false
     }

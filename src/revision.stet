@@ -116,6 +116,9 @@ fn explain(refusal: Refusal, cue: Str) -> Text {
   match refusal {
     :no_such_cue => "there is no cue {cue}"
     :cue_exists => "there is already a cue {cue}"
-    :not_recorded(channel) => "cue {cue} has no level of its own for channel {channel}"
+    :not_recorded(channels) => {
+      noun = if channels.size == 1 { "channel" } else { "channels" }
+      "cue {cue} has no level of its own for {noun} {syntax.channels_text(channels)}"
+    }
   }
 }

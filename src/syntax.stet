@@ -52,14 +52,6 @@ pub fn Line.cue_number(self, word: Str) -> CueNumber {
   fail @mistake("expected a cue number such as 2 or 2.125, but found '{word}'")
 }
 
-pub fn Line.channel(self, word: Str) -> Channel {
-  if word.parse_digits(10) is some(number) and Channel.of(number) is some(channel) {
-    return channel
-  }
-
-  fail @mistake("expected a channel number from 1 up, but found '{word}'")
-}
-
 // Reads a list of channels and ranges, such as 20,1-12.
 pub fn Line.channels(self, word: Str) -> Channels {
   var channels = List<Channel>()
