@@ -62,6 +62,12 @@ own. End the line with `cue-only` to stop the change at the very next cue in the
 protects the cues as they are at that line, so put any inserts and deletes above your cue-only
 edits.
 
+A `set`, `clear` or `delete` may name a run of cues, as in `cue 2-4.5 set 5 @ 70`. Both ends have to
+be cues at that line, and the last can't come before the first. It edits every cue in the run, even a
+block, and then carries forward or stops as an edit to the last of them would. For a `set`, the first
+cue records the level, the others have their own levels replaced, and those that inherit go on
+inheriting.
+
 These edits to the list above:
 
     cue 1 set 1 @ 30 cue-only

@@ -45,7 +45,7 @@ test "a misspelled block isn't taken for a label" {
 }
 
 test "a bad cue number is refused" {
-  word = each("-1", "+1", "1e2", "1.0001", "1.2.3", ".", "A", "99999999999999999999")
+  word = each("-1", "+1", "1e2", "1.0001", "1.2.3", "1-2", ".", "A", "99999999999999999999")
   expect mistake_in("cue {word}")
     == "1: expected a cue number such as 2 or 2.125, but found '{word}'"
 }

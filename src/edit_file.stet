@@ -1,6 +1,6 @@
 // Reads a file of edits, which has one on each line:
 //
-//     cue 2 set 5,7-9 @ 70 cue-only
+//     cue 2-4 set 5,7-9 @ 70 cue-only
 //     cue 2.5 insert: Lightning
 import ./edits { Action, Edit }
 import ./levels { Reach }
@@ -17,8 +17,8 @@ pub fn parse(text: Str) -> List<Entry> {
 }
 
 fn parse_edit(line: Line) -> Edit {
-  ["cue", number, ..] = line.words else fail line.mistake(forms)
-  cue = line.cue_number(number)
+  ["cue", run, ..] = line.words else fail line.mistake(forms)
+  (first, last) = line.cue_run(run)
 
   is_cue_only = line.words[line.words.size - 1] == "cue-only"
   reach: Reach = if is_cue_only { :cue_only } else { :tracking }
@@ -32,10 +32,16 @@ fn parse_edit(line: Line) -> Edit {
     else => fail line.mistake(forms)
   }
 
-  if is_cue_only and action is :insert(_) | :block | :unblock {
-    fail line.mistake("only set, clear and delete can be cue-only")
+  if action is :insert(_) | :block | :unblock {
+    if is_cue_only {
+      fail line.mistake("only set, clear and delete can be cue-only")
+    }
+
+    if run.has('-') {
+      fail line.mistake("only set, clear and delete can name a run of cues")
+    }
   }
 
   if action is not :insert(_) { line.refuse_label() }
-  Edit { cue, action }
+  Edit { first, last, action }
 }

@@ -18,8 +18,13 @@ expect actions("cue 1 block\ncue 1 unblock") == [:block, :unblock]
 test "an edit knows its cue and its line" {
   [entry] = parse("# Notes\n\ncue 2.5 block") else panic("there's one edit")
   expect entry.line.number == 3
-  expect entry.request.cue == 2.5
+  expect entry.request == Edit { first: 2.5, last: 2.5, action: :block }
 }
+
+expect parse("cue 2-4.5 delete")[0].request
+  == Edit { first: 2, last: 4.5, action: :delete(:tracking) }
+
+expect parse("cue 2-2.0 delete")[0].request == parse("cue 2 delete")[0].request
 
 fn mistake_in(text: Str) -> Text {
   _ = parse(text) catch e { return e.message }
@@ -44,8 +49,21 @@ test "an edit that changes no level can't be cue-only" {
     == "only set, clear and delete can be cue-only"
 }
 
+test "an edit that changes no level can't name a run" {
+  expect mistake_in("cue {each("1-2", "2-2")} {each("insert", "block", "unblock")}")
+    == "only set, clear and delete can name a run of cues"
+}
+
+expect mistake_in("cue 1.5-1.10 delete") == "a run of cues can't go backward, but 1.5-1.10 does"
+
+test "a bad run is refused" {
+  word = each("-1", "1-", "-", "1--2", "1-2-3", "1,2", "1-x", "1-2.0001")
+  expect mistake_in("cue {word} delete")
+    == "expected a cue number such as 2 or 2.125, but found '{word}'"
+}
+
 test "a damaged edit is read or refused" (position: u8, byte: u8) {
-  var bytes = copy "cue 1 set 5 @ 70 cue-only\ncue 2.5 insert: x\ncue 3 clear 1 # a\n".bytes
+  var bytes = copy "cue 1-2 set 5,7-9 @ 70 cue-only\ncue 2.5 insert: x\ncue 3 clear 1 # a\n".bytes
   bytes[Int(position) % bytes.size] = byte
   entries = parse(bytes.utf8_lossy()) catch Mistake(_) { return }
   expect 1 <= entries.size <= 4

@@ -10,17 +10,22 @@ pub type Action =
   | block
   | unblock
 
-pub data Edit { cue: CueNumber, action: Action }
-pub type Refusal = no_such_cue | cue_exists | not_recorded(Channels)
+// An edit names the run of cues from `first` to `last`, which is often just one cue.
+pub data Edit { first: CueNumber, last: CueNumber, action: Action }
+  where first == last or (first < last and action is :set(_, _, _) | :clear(_, _) | :delete(_))
+
+pub type Refusal = no_such_cue(CueNumber) | cue_exists | not_recorded(Channels)
 
 // A level that an edit added to a later cue, so that the cue looks as it did.
 pub data Hold { cue: CueNumber, is_block: Bool, channel: Channel, level: Level }
 
+pub spec fn names(request: Edit, cue: Cue) -> Bool { request.first <= cue.number <= request.last }
+
 // Whether the edit has to leave this cue looking as it did.
 pub spec fn is_protected(cue: Cue, request: Edit) -> Bool {
-  cue.number < request.cue or match request.action {
+  cue.number < request.first or match request.action {
     :set(_, _, reach) | :clear(_, reach) | :delete(reach) => {
-      cue.number != request.cue and (cue.is_block or reach is :cue_only)
+      cue.number > request.last and (cue.is_block or reach is :cue_only)
     }
     :insert(_) | :block | :unblock => true
   }
@@ -35,24 +40,28 @@ spec fn is_kept(before: [Cue], at: Int, after: [Cue], now: Int, request: Edit) -
     and (not is_protected(before[at], request) or every channel: Channel {
       level_in(after, now, channel) == level_in(before, at, channel)
     })
-    and (before[at].number == request.cue
+    and (names(request, before[at])
       or (after[now].is_block == before[at].is_block
         and every channel, level in before[at].levels { after[now].levels.get(channel) == level }))
 }
 
-// Where the cue that was at `at` is after the edit, or none if it's the one that's deleted.
-spec fn moved(cue: Cue, at: Int, request: Edit) -> Int? {
-  if request.action is :insert(_) and cue.number > request.cue { return at + 1 }
-  if request.action is not :delete(_) or cue.number < request.cue { return at }
-  if cue.number > request.cue { at - 1 } else { none }
+// Where the cue at `at` in `before` should be in `after`, or none if the edit deletes it.
+spec fn moved(before: [Cue], at: Int, after: [Cue], request: Edit) -> Int? {
+  cue = try before.get(at)
+  if cue.number < request.first { return at }
+  if request.action is :delete(_) and names(request, cue) { return none }
+  at + after.size - before.size
 }
 
-// Whether `now` is what an edit makes of the cue that it names, if it doesn't insert or delete it.
-spec fn is_edited(was: Cue, now: Cue, action: Action) -> Bool {
+// Whether `now` is what an edit makes of a cue that it names, if it doesn't insert or delete it.
+spec fn is_edited(was: Cue, now: Cue, request: Edit) -> Bool {
+  action = request.action
   now.is_block == (action is :block or (was.is_block and action is not :unblock))
     and every channel: Channel {
+      is_recorded = was.number == request.first or was.levels.has(channel)
       match action {
-        :set(named, level, _) if named.has(channel) => now.levels.get(channel) == level
+        :set(named, level, _) if named.has(channel) and is_recorded =>
+          now.levels.get(channel) == level
         :clear(named, _) if named.has(channel) => not now.levels.has(channel)
         else => now.levels.get(channel) == was.levels.get(channel)
       }
@@ -70,25 +79,41 @@ spec fn is_new(list: [Cue], at: Int, label: Str) -> Bool {
     }
 }
 
-// The level that the cue at `other` should show, once the action is done to the cue at `at`. Where
-// a level is removed, the one from the cue before shows through.
-spec fn level_after(list: [Cue], at: Int, action: Action, other: Int, channel: Channel) -> Int {
-  inherited = level_in(list, at - 1, channel)
+// The level that the cue at `other` should show, once the action is done to the run. Where levels
+// are removed, the one from the cue before the run shows through.
+spec fn level_after(
+  list: [Cue],
+  first: Int,
+  last: Int,
+  action: Action,
+  other: Int,
+  channel: Channel,
+) -> Int {
+  shown = level_in(list, other, channel)
+  inherited = level_in(list, first - 1, channel)
   match action {
-    :set(named, level, reach) if named.has(channel) and reaches(list, at, other, channel, reach) =>
-      level
-    :clear(named, reach) if named.has(channel) and reaches(list, at, other, channel, reach) =>
-      inherited
-    :delete(reach) if reaches(list, at, other, channel, reach) => inherited
-    else => level_in(list, other, channel)
+    :set(named, level, reach)
+      if named.has(channel) and reaches(list, first, last, other, channel, reach) => level
+    :clear(named, reach)
+      if named.has(channel) and reaches(list, first, last, other, channel, reach) => inherited
+    :delete(reach) if reaches(list, first, last, other, channel, reach) => inherited
+    else => shown
   }
 }
 
-spec fn is_carried(before: [Cue], after: [Cue], at: Int, request: Edit) -> Bool {
-  every other, cue in before {
-    if moved(cue, other, request) is some(now) {
+// Whether these are the positions of the first and last cues that the edit names.
+spec fn is_run(list: [Cue], first: Int, last: Int, request: Edit) -> Bool {
+  0 <= first <= last < list.size
+    and list[first].number == request.first
+    and list[last].number == request.last
+}
+
+spec fn is_carried(before: [Cue], after: [Cue], first: Int, last: Int, request: Edit) -> Bool {
+  every other in 0..before.size {
+    if moved(before, other, after, request) is some(now) {
       every channel: Channel {
-        level_in(after, now, channel) == level_after(before, at, request.action, other, channel)
+        level_in(after, now, channel)
+          == level_after(before, first, last, request.action, other, channel)
       }
     }
   }
@@ -122,13 +147,18 @@ spec fn has_rising_channels(holds: [Hold]) -> Bool {
   }
 }
 
+spec fn has_cue(list: [Cue], number: CueNumber) -> Bool {
+  any cue in list { cue.number == number }
+}
+
 spec fn is_allowed(list: [Cue], request: Edit) -> Bool {
+  has_both_ends = has_cue(list, request.first) and has_cue(list, request.last)
   match request.action {
-    :clear(channels, _) => any cue in list {
-      cue.number == request.cue and any channel in channels { cue.levels.has(channel) }
+    :clear(channels, _) => has_both_ends and any cue in list {
+      names(request, cue) and any channel in channels { cue.levels.has(channel) }
     }
-    :insert(_) => every cue in list { cue.number != request.cue }
-    :set(_, _, _) | :delete(_) | :block | :unblock => any cue in list { cue.number == request.cue }
+    :insert(_) => not has_cue(list, request.first)
+    :set(_, _, _) | :delete(_) | :block | :unblock => has_both_ends
   }
 }
 
@@ -138,40 +168,60 @@ pub fn apply(edit list: List<Cue>, request: Edit) -> List<Hold> {
   claim succeeds == is_allowed(old list, request)
   claim if fails { identical(list, old list) }
   claim if succeeds {
-    every at, cue in old list {
-      if moved(cue, at, request) is some(now) { is_kept(old list, at, list, now, request) }
+    every at in 0..(old list).size {
+      if moved(old list, at, list, request) is some(now) {
+        is_kept(old list, at, list, now, request)
+      }
     }
   }
 
-  // The cue that's named gets what was asked for, and nothing else.
+  // The cues that are named get what was asked for, and nothing else.
   claim if succeeds and request.action is not :delete(_) {
     every at, cue in old list {
-      if cue.number == request.cue { is_edited(cue, list[at], request.action) }
+      if names(request, cue) { is_edited(cue, list[at], request) }
+    }
+  }
+
+  // Tracking survives, since no cue in a run but the first gains a level of its own.
+  claim if succeeds and request.action is not :delete(_) {
+    every at, cue in old list {
+      if request.first < cue.number <= request.last {
+        every channel, _ in list[at].levels { cue.levels.has(channel) }
+      }
     }
   }
 
   claim if succeeds and request.action is :insert(label) {
-    any at, cue in list { cue.number == request.cue and is_new(list, at, label) }
+    any at, cue in list { cue.number == request.first and is_new(list, at, label) }
   }
 
   claim if succeeds and request.action is :delete(_) {
-    every cue in list { cue.number != request.cue }
+    every cue in list { not names(request, cue) }
   }
 
   // No other cue appears.
   claim if succeeds {
-    list.size
-      == (old list).size + match request.action {
-        :insert(_) => 1
-        :delete(_) => -1
-        else => 0
+    match request.action {
+      :insert(_) => list.size == (old list).size + 1
+      :delete(_) => every first in 0..(old list).size {
+        every last in 0..(old list).size {
+          if is_run(old list, first, last, request) {
+            list.size == (old list).size - (last - first + 1)
+          }
+        }
       }
+      else => list.size == (old list).size
+    }
   }
 
   // A set, a clear or a delete shows as far as it's meant to, and no further.
   claim if succeeds {
-    every at, cue in old list {
-      if cue.number == request.cue { is_carried(old list, list, at, request) }
+    every first in 0..(old list).size {
+      every last in 0..(old list).size {
+        if is_run(old list, first, last, request) {
+          is_carried(old list, list, first, last, request)
+        }
+      }
     }
   }
 
@@ -180,9 +230,9 @@ pub fn apply(edit list: List<Cue>, request: Edit) -> List<Hold> {
   claim if succeeds {
     every hold in result {
       any at, cue in old list {
-        cue.number > request.cue
+        cue.number > request.last
           and is_protected(cue, request)
-          and moved(cue, at, request) is some(now)
+          and moved(old list, at, list, request) is some(now)
           and is_needed(hold, old list, at, list, now)
       }
     }
@@ -191,7 +241,7 @@ pub fn apply(edit list: List<Cue>, request: Edit) -> List<Hold> {
   // Every level that's added to another cue is reported, and just once.
   claim if succeeds {
     every at, cue in old list {
-      if cue.number != request.cue and moved(cue, at, request) is some(now) {
+      if not names(request, cue) and moved(old list, at, list, request) is some(now) {
         is_reported(cue, list[now], result)
       }
     }
@@ -200,23 +250,27 @@ pub fn apply(edit list: List<Cue>, request: Edit) -> List<Hold> {
   claim if succeeds { has_rising_channels(result) }
 
   match request.action {
-    :set(channels, level, reach) =>
-      change_all(edit list, find(list, request.cue), channels, level, reach)
+    :set(channels, level, reach) => {
+      (first, last) = find_run(list, request)
+      change_all(edit list, first, last, channels, level, reach)
+    }
     :clear(channels, reach) => {
-      at = find(list, request.cue)
-      is_recorded = channels.any(channel => list[at].levels.has(channel))
-      if not is_recorded { fail Refusal.not_recorded(channels) }
-      change_all(edit list, at, channels, none, reach)
+      (first, last) = find_run(list, request)
+      if not records_any(list, first, last, channels) { fail Refusal.not_recorded(channels) }
+      change_all(edit list, first, last, channels, none, reach)
     }
     :insert(label) => {
-      at = list.find_where(cue => cue.number >= request.cue) else list.size
-      if at < list.size and list[at].number == request.cue { fail Refusal.cue_exists }
-      insert(edit list, at, request.cue, label)
+      at = list.find_where(cue => cue.number >= request.first) else list.size
+      if at < list.size and list[at].number == request.first { fail Refusal.cue_exists }
+      insert(edit list, at, request.first, label)
       []
     }
-    :delete(reach) => delete(edit list, find(list, request.cue), reach)
+    :delete(reach) => {
+      (first, last) = find_run(list, request)
+      delete(edit list, first, last, reach)
+    }
     :block | :unblock => {
-      at = find(list, request.cue)
+      at = find(list, request.first)
       list[at].is_block = request.action is :block
       []
     }
@@ -224,7 +278,22 @@ pub fn apply(edit list: List<Cue>, request: Edit) -> List<Hold> {
 }
 
 fn find(list: [Cue], number: CueNumber) -> Size {
-  list.find_where(cue => cue.number == number) else fail Refusal.no_such_cue
+  list.find_where(cue => cue.number == number) else fail Refusal.no_such_cue(number)
+}
+
+fn find_run(list: [Cue], request: Edit) -> (Size, Size) {
+  proved require in_order(list)
+  claim succeeds == (has_cue(list, request.first) and has_cue(list, request.last))
+  claim if succeeds { is_run(list, result.0, result.1, request) }
+
+  first = find(list, request.first)
+  (first, first + find(list[first..], request.last))
+}
+
+fn records_any(list: [Cue], first: Size, last: Size, channels: [Channel]) -> Bool {
+  require first <= last < list.size
+
+  list[first..last + 1].any(cue => channels.any(channel => cue.levels.has(channel)))
 }
 
 // The new cue records nothing, so it looks like the one before it.
@@ -239,39 +308,40 @@ fn insert(edit list: List<Cue>, at: Size, number: CueNumber, label: Str) {
   list.insert(at, Cue { number, label })
 }
 
-// Clearing the cue's levels protects the later cues as any other edit would. The empty cue can then
-// go without changing any look.
-fn delete(edit list: List<Cue>, at: Size, reach: Reach) -> List<Hold> {
-  require at < list.size
+// Clearing the run's levels protects the later cues as any other edit would. The empty cues can
+// then go without changing any look.
+fn delete(edit list: List<Cue>, first: Size, last: Size, reach: Reach) -> List<Hold> {
+  require first <= last < list.size
 
-  holds = change_all(edit list, at, list[at].levels.keys().sorted(), none, reach)
-  remove_empty(edit list, at)
+  holds = change_all(edit list, first, last, cues.channels(list[first..last + 1]), none, reach)
+  remove_empty(edit list, first, last)
   holds
 }
 
 // Changing one channel leaves the others alone, so each is changed as if it were the only one.
 fn change_all(
   edit list: List<Cue>,
-  at: Size,
+  first: Size,
+  last: Size,
   channels: Channels,
   level: Level?,
   reach: Reach,
 ) -> List<Hold> {
-  require at < list.size
-  claim only_edits(old list, list, at, reach)
-  claim is_changed(old list, list, at, channels, level, reach)
-  claim are_holds(result, old list, list, at, reach)
+  require first <= last < list.size
+  claim only_edits(old list, list, first, last, reach)
+  claim is_changed(old list, list, first, last, channels, level, reach)
+  claim are_holds(result, old list, list, first, last, reach)
 
   var holds = List<Hold>()
   for done, channel in channels {
-    invariant only_edits(old list, list, at, reach)
-    invariant is_changed(old list, list, at, channels[..done], level, reach)
-    invariant are_holds(holds, old list, list, at, reach)
+    invariant only_edits(old list, list, first, last, reach)
+    invariant is_changed(old list, list, first, last, channels[..done], level, reach)
+    invariant are_holds(holds, old list, list, first, last, reach)
     invariant every hold in holds {
       every left in channels[done..] { hold.channel < left }
     }
 
-    holds.append(change(edit list, at, channel, level, reach))
+    holds.append(change(edit list, first, last, channel, level, reach))
   }
 
   holds
@@ -282,7 +352,8 @@ fn change_all(
 spec fn is_changed(
   before: [Cue],
   after: [Cue],
-  at: Int,
+  first: Int,
+  last: Int,
   channels: [Channel],
   level: Level?,
   reach: Reach,
@@ -290,10 +361,12 @@ spec fn is_changed(
   before.size == after.size and every i in 0..before.size {
     every channel: Channel {
       if channels.has(channel) {
-        (i != at or after[i].levels.get(channel) == level)
+        (not first <= i <= last
+            or after[i].levels.get(channel)
+              == levels.recorded_after(before, first, i, channel, level))
           and level_in(after, i, channel)
-            == if reaches(before, at, i, channel, reach) {
-              level else level_in(before, at - 1, channel)
+            == if reaches(before, first, last, i, channel, reach) {
+              level else level_in(before, first - 1, channel)
             } else {
               level_in(before, i, channel)
             }
@@ -305,53 +378,66 @@ spec fn is_changed(
   }
 }
 
-// Whether the lists differ only as edits to the levels of the cue at `at` may make them.
-spec fn only_edits(before: [Cue], after: [Cue], at: Int, reach: Reach) -> Bool {
+// Whether the lists differ only as edits to the levels of the run may make them.
+spec fn only_edits(before: [Cue], after: [Cue], first: Int, last: Int, reach: Reach) -> Bool {
   levels.same_headings(before, after) and every i in 0..before.size {
-    i == at or every channel: Channel {
+    first <= i <= last or every channel: Channel {
       (not before[i].levels.has(channel)
           or after[i].levels.get(channel) == before[i].levels.get(channel))
-        and ((i > at and reach is :tracking and not before[i].is_block)
+        and ((i > last and reach is :tracking and not before[i].is_block)
           or level_in(after, i, channel) == level_in(before, i, channel))
     }
   }
 }
 
-// Whether these are just the levels that edits to the cue at `at` added to other cues, and each is
-// needed.
-spec fn are_holds(holds: [Hold], before: [Cue], after: [Cue], at: Int, reach: Reach) -> Bool {
+// Whether these are just the levels that edits to the run added to other cues, and each is needed.
+spec fn are_holds(
+  holds: [Hold],
+  before: [Cue],
+  after: [Cue],
+  first: Int,
+  last: Int,
+  reach: Reach,
+) -> Bool {
   before.size == after.size
     and has_rising_channels(holds)
-    and every i in 0..before.size { i == at or is_reported(before[i], after[i], holds) }
+    and every i in 0..before.size {
+      first <= i <= last or is_reported(before[i], after[i], holds)
+    }
     and every hold in holds {
       (hold.is_block or reach is :cue_only)
-        and any i in at + 1..before.size { is_needed(hold, before, i, after, i) }
+        and any i in last + 1..before.size { is_needed(hold, before, i, after, i) }
     }
 }
 
-fn remove_empty(edit list: List<Cue>, at: Size) {
-  require at < list.size
-  proved require every channel: Channel { not list[at].levels.has(channel) }
+fn remove_empty(edit list: List<Cue>, first: Size, last: Size) {
+  require first <= last < list.size
+  proved require every i in first..=last {
+    every channel: Channel { not list[i].levels.has(channel) }
+  }
+
   claim every i in 0..list.size {
+    was_at = if i < first { i } else { i + (last - first + 1) }
     every channel: Channel {
-      level_in(list, i, channel) == level_in(old list, if i < at { i } else { i + 1 }, channel)
+      level_in(list, i, channel) == level_in(old list, was_at, channel)
     }
   }
 
-  _ = list.remove(at)
+  list.remove_range(first, last + 1)
 }
 
 fn change(
   edit list: List<Cue>,
-  at: Size,
+  first: Size,
+  last: Size,
   channel: Channel,
   level: Level?,
   reach: Reach,
 ) -> List<Hold> {
-  require at < list.size
-  claim are_holds(result, old list, list, at, reach)
+  require first <= last < list.size
+  claim are_holds(result, old list, list, first, last, reach)
 
-  held = levels.change(edit list, at, channel, level, reach) else return []
+  held = levels.change(edit list, first, last, channel, level, reach) else return []
   cue = list[held]
   [Hold { cue: cue.number, is_block: cue.is_block, channel, level: cue.levels[channel] }]
 }

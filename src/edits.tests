@@ -3,58 +3,62 @@ import ./cue_file
 // Here a semicolon stands for a line break.
 fn read(text: Str) -> List<Cue> { cue_file.parse(text.replace(";", "\n")) }
 
+fn in_cue(number: CueNumber, action: Action) -> Edit {
+  Edit { first: number, last: number, action }
+}
+
 test "a cue is protected from when it's made a block until it's unblocked" {
   var list = read("cue 1; cue 2")
-  _ = apply(edit list, Edit { cue: 2, action: :block })
-  expect apply(edit list, Edit { cue: 1, action: :set([1], 70, :tracking) })
+  _ = apply(edit list, in_cue(2, :block))
+  expect apply(edit list, in_cue(1, :set([1], 70, :tracking)))
     == [Hold { cue: 2, is_block: true, channel: 1, level: 0 }]
 
-  _ = apply(edit list, Edit { cue: 2, action: :unblock })
-  expect apply(edit list, Edit { cue: 1, action: :set([2], 30, :tracking) }).is_empty()
+  _ = apply(edit list, in_cue(2, :unblock))
+  expect apply(edit list, in_cue(1, :set([2], 30, :tracking))).is_empty()
   expect list == read("cue 1; 1@70; 2@30; cue 2; 1@0")
 }
 
 test "clearing a level for one cue only moves it to the next" {
   var list = read("cue 1; 1@50; cue 2")
-  expect apply(edit list, Edit { cue: 1, action: :clear([1], :cue_only) })
+  expect apply(edit list, in_cue(1, :clear([1], :cue_only)))
     == [Hold { cue: 2, is_block: false, channel: 1, level: 50 }]
   expect list == read("cue 1; cue 2; 1@50")
 }
 
 test "an edit that changes no level adds no restoring level" {
   var list = read("cue 1; 1@50; cue 2; cue 3; cue 4 block")
-  expect apply(edit list, Edit { cue: 2, action: :set([1], 50, each(Reach.all)) }).is_empty()
+  expect apply(edit list, in_cue(2, :set([1], 50, each(Reach.all)))).is_empty()
   expect list == read("cue 1; 1@50; cue 2; 1@50; cue 3; cue 4 block")
 }
 
 test "later inserts and deletes treat a restoring level as an ordinary one" {
   var list = read("cue 1; 1@50; cue 2; cue 3; cue 4")
-  _ = apply(edit list, Edit { cue: 2, action: :set([1], 70, :cue_only) })
-  _ = apply(edit list, Edit { cue: 2.5, action: :insert("") })
+  _ = apply(edit list, in_cue(2, :set([1], 70, :cue_only)))
+  _ = apply(edit list, in_cue(2.5, :insert("")))
   expect list == read("cue 1; 1@50; cue 2; 1@70; cue 2.5; cue 3; 1@50; cue 4")
 
-  _ = apply(edit list, Edit { cue: 3, action: :delete(:tracking) })
+  _ = apply(edit list, in_cue(3, :delete(:tracking)))
   expect list == read("cue 1; 1@50; cue 2; 1@70; cue 2.5; cue 4")
 }
 
 test "an edit has to name a cue, or a level, that's there" {
   var list = read("cue 1; 1@50; cue 2")
-  expect apply(edit list, Edit { cue: 1.5, action: :block }) fails :no_such_cue
-  expect apply(edit list, Edit { cue: 2, action: :clear([1], :tracking) }) fails :not_recorded([1])
+  expect apply(edit list, in_cue(1.5, :block)) fails :no_such_cue(_)
+  expect apply(edit list, in_cue(2, :clear([1], :tracking))) fails :not_recorded([1])
 }
 
 test "an inserted cue goes in by its number, and records nothing" {
   var list = read("cue 1; 1@50; cue 2 block")
-  _ = apply(edit list, Edit { cue: 3, action: :insert("") })
-  _ = apply(edit list, Edit { cue: 1.5, action: :insert("Flash") })
-  _ = apply(edit list, Edit { cue: 0, action: :insert("") })
+  _ = apply(edit list, in_cue(3, :insert("")))
+  _ = apply(edit list, in_cue(1.5, :insert("Flash")))
+  _ = apply(edit list, in_cue(0, :insert("")))
   expect list == read("cue 0; cue 1; 1@50; cue 1.5: Flash; cue 2 block; cue 3")
-  expect apply(edit list, Edit { cue: 1.5, action: :insert("") }) fails :cue_exists
+  expect apply(edit list, in_cue(1.5, :insert(""))) fails :cue_exists
 }
 
 test "deleting a cue takes its levels out of the cues up to the next block" {
   var list = read("cue 1; 1@10; cue 2; 2@60; 1@50; 3@5; cue 3; 3@9; cue 4 block")
-  expect apply(edit list, Edit { cue: 2, action: :delete(:tracking) }) == [
+  expect apply(edit list, in_cue(2, :delete(:tracking))) == [
     Hold { cue: 4, is_block: true, channel: 1, level: 50 },
     Hold { cue: 4, is_block: true, channel: 2, level: 60 },
   ]
@@ -63,19 +67,19 @@ test "deleting a cue takes its levels out of the cues up to the next block" {
 
 test "deleting a cue only gives the next one the levels that it needs" {
   var list = read("cue 1; 1@10; cue 2; 1@10; 2@60; 3@5; cue 3; 3@9")
-  _ = apply(edit list, Edit { cue: 2, action: :delete(:cue_only) })
+  _ = apply(edit list, in_cue(2, :delete(:cue_only)))
   expect list == read("cue 1; 1@10; cue 3; 2@60; 3@9")
 }
 
 test "the last remaining cue can be deleted, even if it's a block" {
   var list = read("cue 1 block; 1@10")
-  _ = apply(edit list, Edit { cue: 1, action: :delete(each(Reach.all)) })
+  _ = apply(edit list, in_cue(1, :delete(each(Reach.all))))
   expect list.is_empty()
 }
 
 test "each channel of a list stops at its own place, and is reported in rising order" {
   var list = read("cue 1; 3@70; cue 2; 2@5; cue 3 block")
-  expect apply(edit list, Edit { cue: 1, action: :set([1, 2, 3, 4], 70, :tracking) }) == [
+  expect apply(edit list, in_cue(1, :set([1, 2, 3, 4], 70, :tracking))) == [
     Hold { cue: 3, is_block: true, channel: 1, level: 0 },
     Hold { cue: 3, is_block: true, channel: 4, level: 0 },
   ]
@@ -84,15 +88,41 @@ test "each channel of a list stops at its own place, and is reported in rising o
 
 test "clearing a list is only refused if the cue records none of it" {
   var list = read("cue 1; 1@50; cue 2; 2,4@30")
-  expect apply(edit list, Edit { cue: 2, action: :clear([1, 3], :tracking) }) fails :not_recorded([
-    1, 3,
-  ])
-  _ = apply(edit list, Edit { cue: 2, action: :clear([1, 2, 3], :tracking) })
+  expect apply(edit list, in_cue(2, :clear([1, 3], :tracking))) fails :not_recorded([1, 3])
+  _ = apply(edit list, in_cue(2, :clear([1, 2, 3], :tracking)))
   expect list == read("cue 1; 1@50; cue 2; 4@30")
 }
 
 test "a cue can be deleted even if it records more channels than a list may name" {
   var list = read("cue 1; 1-10000@5; 10001@6; cue 2")
-  expect apply(edit list, Edit { cue: 1, action: :delete(:cue_only) }).size == 10_001
+  expect apply(edit list, in_cue(1, :delete(:cue_only))).size == 10_001
   expect list == read("cue 2; 1-10000@5; 10001@6")
+}
+
+test "a run's first cue records the level, and the others only replace their own" {
+  var list = read("cue 1; 1@20; cue 2; cue 2.5 block; cue 3; 1@60; cue 4; cue 5 block")
+  expect apply(edit list, Edit { first: 2, last: 3, action: :set([1], 80, :tracking) })
+    == [Hold { cue: 5, is_block: true, channel: 1, level: 60 }]
+  expect list
+    == read("cue 1; 1@20; cue 2; 1@80; cue 2.5 block; cue 3; 1@80; cue 4; cue 5 block; 1@60")
+}
+
+test "a run that leaves its last cue's level as it was adds no restoring level" {
+  var list = read("cue 1; 1@30; cue 2; 1@60; cue 3; 1@30; cue 4 block")
+  reach = each(Reach.all)
+  action: Action = each(:set([1], 30, reach), :clear([1], reach), :delete(reach))
+  expect apply(edit list, Edit { first: 2, last: 3, action }).is_empty()
+  expect list.last() == read("cue 4 block")[0]
+}
+
+test "clearing a run is only refused if none of its cues has anything to remove" {
+  var list = read("cue 1; 1@50; cue 2; cue 3; 2@30; cue 4; cue 5; 1@10")
+  expect apply(edit list, Edit {
+    first: 2,
+    last: 4,
+    action: :clear([1], :tracking),
+  }) fails :not_recorded([1])
+
+  _ = apply(edit list, Edit { first: 2, last: 4, action: :clear([1, 2], :tracking) })
+  expect list == read("cue 1; 1@50; cue 2; cue 3; cue 4; cue 5; 1@10")
 }

@@ -3,7 +3,7 @@ import ./cue_file
 // Changes channel 1, and returns the revised list. Here a semicolon stands for a line break.
 fn changed(text: Str, at: Size, level: Level?, reach: Reach) -> Text {
   var list = cue_file.parse(text.replace(";", "\n"))
-  _ = change(edit list, at, 1, level, reach)
+  _ = change(edit list, at, at, 1, level, reach)
   cue_file.write(list).lines().map(line => line.trim()).join("; ")
 }
 

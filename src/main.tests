@@ -143,6 +143,7 @@ test "without --out, the revised list is printed last" with scenarios {
 
 table BadEdit | line: Str          | message: Str {
   missing_cue | "cue 7 delete"     | "there is no cue 7"
+  missing_end | "cue 1-3 delete"   | "there is no cue 3"
   second_cue  | "cue 2.50 insert"  | "there is already a cue 2.5"
   inherited   | "cue 2.5 clear 12" | "cue 2.5 has no level of its own for channel 12"
   unreadable  | "cue 2 clear x"    | "expected a channel number from 1 up, but found 'x'"

@@ -34,6 +34,7 @@ table Lights | text: Str | members: List<Int> {
 }
 
 type Step = set(Lights, Brightness) | clear(Lights) | insert(Label) | delete | block | unblock
+data Note { cue: Number, other_end: Number?, step: Step, is_cue_only: Bool }
 data Drawn { label: Label, is_block: Bool, levels: [Brightness?; 3] }
 data Row { number: Int, label: Label, is_block: Bool, look: [Int; 3], is_own: [Bool; 3] }
 
@@ -51,12 +52,19 @@ fn look_before(rows: [Row], at: Int) -> [Int; 3] {
   if at == 0 { [0, 0, 0] } else { rows[at - 1].look }
 }
 
-fn paint(edit rows: List<Row>, at: Int, light: Int, level: Int, is_cue_only: Bool) {
-  rows[at].look[light] = level
+// Shows the level of the cue at `at` in the later cues that it should reach.
+fn carry(edit rows: List<Row>, at: Int, light: Int, is_cue_only: Bool) {
   for later in at + 1..rows.size {
     if is_cue_only or rows[later].is_block or rows[later].is_own[light] { return }
-    rows[later].look[light] = level
+    rows[later].look[light] = rows[at].look[light]
   }
+}
+
+// Returns the numbers of the first and last cues that the note names.
+fn ends(note: Note) -> (Int, Int) {
+  if note.step is :insert(_) | :block | :unblock { return (note.cue, note.cue) }
+  other = note.other_end else note.cue
+  (min(note.cue, other), max(note.cue, other))
 }
 
 // Returns the summary's lines for the levels that it adds.
@@ -76,10 +84,10 @@ fn record_needed_levels(edit rows: List<Row>) -> Text {
   text
 }
 
-// Returns the step's line in a file of edits.
-fn step_text(number: Int, step: Step, is_cue_only: Bool) -> Text {
-  suffix = if is_cue_only { " cue-only" } else { "" }
-  words = match step {
+// Returns the note's line in a file of edits.
+fn note_text(note: Note) -> Text {
+  suffix = if note.is_cue_only { " cue-only" } else { "" }
+  words = match note.step {
     :set(lights, level) => "set {lights.text} @ {level_names[level]}{suffix}"
     :clear(lights) => "clear {lights.text}{suffix}"
     :insert(label) => "insert{label.suffix}"
@@ -88,42 +96,62 @@ fn step_text(number: Int, step: Step, is_cue_only: Bool) -> Text {
     :unblock => "unblock"
   }
 
-  "cue {cue_names[number]} {words}\n"
+  (first, last) = ends(note)
+  "cue {cue_names[first]}{if last > first { "-{cue_names[last]}" } else { "" }} {words}\n"
 }
 
-// Returns why the step doesn't apply to these cues, or none if it does.
-fn refusal(rows: [Row], number: Int, step: Step) -> Text? {
-  match (rows.first_where(row => row.number == number), step) {
-    (none, :insert(_)) => none
-    (none, _) => "there is no cue {cue_names[number]}"
-    (some(_), :insert(_)) => "there is already a cue {cue_names[number]}"
-    (some(row), :clear(lights)) if not lights.members.any(light => row.is_own[light]) =>
-      "cue {cue_names[number]} has no level of its own for {lights_phrase(lights.members)}"
-    (some(_), _) => none
+// Returns why the note doesn't apply to these cues, or none if it does.
+fn refusal(rows: [Row], note: Note) -> Text? {
+  (first, last) = ends(note)
+  named = rows.filter(row => first <= row.number <= last)
+  if note.step is :insert(_) {
+    return if named.is_empty() { none } else { "there is already a cue {cue_names[first]}" }
   }
+
+  for number in [first, last] {
+    if not named.any(row => row.number == number) { return "there is no cue {cue_names[number]}" }
+  }
+
+  :clear(lights) = note.step else return none
+  if named.any(row => lights.members.any(light => row.is_own[light])) { return none }
+  subject = if first == last {
+    "cue {cue_names[first]} has no"
+  } else {
+    "no cue from {cue_names[first]} to {cue_names[last]} has a"
+  }
+
+  "{subject} level of its own for {lights_phrase(lights.members)}"
 }
 
-fn take_step(edit rows: List<Row>, number: Int, step: Step, is_cue_only: Bool) {
-  at = rows.count(row => row.number < number)
-  inherited = look_before(rows, at)
-  match step {
+fn take_note(edit rows: List<Row>, note: Note) {
+  (first, last) = ends(note)
+  start = rows.count(row => row.number < first)
+  end = rows.count(row => row.number <= last)
+  inherited = look_before(rows, start)
+  match note.step {
     :set(lights, level) => for light in lights.members {
-      paint(edit rows, at, light, level, is_cue_only)
-      rows[at].is_own[light] = true
+      for at in start..end { rows[at].look[light] = level }
+      rows[start].is_own[light] = true
+      carry(edit rows, end - 1, light, note.is_cue_only)
     }
     :clear(lights) => for light in lights.members {
-      paint(edit rows, at, light, inherited[light], is_cue_only)
-      rows[at].is_own[light] = false
+      for at in start..end {
+        rows[at].look[light] = inherited[light]
+        rows[at].is_own[light] = false
+      }
+
+      carry(edit rows, end - 1, light, note.is_cue_only)
     }
     :insert(label) => {
-      row = Row { number, label, is_block: false, look: inherited, is_own: [false; 3] }
-      rows.insert(at, row)
+      row = Row { number: first, label, is_block: false, look: inherited, is_own: [false; 3] }
+      rows.insert(start, row)
     }
     :delete => {
-      for light in 0..3 { paint(edit rows, at, light, inherited[light], is_cue_only) }
-      _ = rows.remove(at)
+      rows[end - 1].look = inherited
+      for light in 0..3 { carry(edit rows, end - 1, light, note.is_cue_only) }
+      rows.retain(row => row.number < first or row.number > last)
     }
-    :block | :unblock => rows[at].is_block = step is :block
+    :block | :unblock => rows[start].is_block = note.step is :block
   }
 }
 
@@ -205,7 +233,7 @@ fn changes_text(before: [Row], after: [Row]) -> Text {
 
 test "the sheet, the revised list, the summary and a refusal match the model" (
   drawn: [Drawn; 4],
-  steps: List<(Number, Step, Bool)>,
+  notes: List<Note>,
 ) with scenarios {
   var original = List<Row>()
   for at, cue in drawn {
@@ -221,17 +249,17 @@ test "the sheet, the revised list, the summary and a refusal match the model" (
 
   var rows = copy original, edits = "", count = 0, applied = ""
   var bad_edits = "", complaint = ""
-  for (number, step, is_cue_only) in steps {
-    line = step_text(number, step, is_cue_only)
+  for note in notes {
+    line = note_text(note)
 
-    // The last step that doesn't apply ends a second file, after the good ones before it.
-    if refusal(rows, number, step) is some(message) {
+    // The last note that doesn't apply ends a second file, after the good ones before it.
+    if refusal(rows, note) is some(message) {
       bad_edits = edits + line
       complaint = "cuesheet: bad:{count + 1}: {message}\n"
       continue
     }
 
-    take_step(edit rows, number, step, is_cue_only)
+    take_note(edit rows, note)
     count += 1
     edits.add(line)
     applied.add("line {count}: {line}{record_needed_levels(edit rows)}")

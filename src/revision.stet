@@ -1,7 +1,7 @@
 // Applies a whole file of edits to a cue list.
 import ./cues { Channel, Cue, in_order, level_in, number_text }
 import ./edit_file { Entry }
-import ./edits { Hold, Refusal }
+import ./edits { Edit, Hold, Refusal }
 import ./syntax { Line }
 
 // The line that asked for an edit, and the levels that the edit added to later cues.
@@ -9,7 +9,7 @@ pub data Applied { line: Line, holds: List<Hold> }
 pub data Revision { list: List<Cue>, applied: List<Applied> }
 
 spec fn is_named(cue: Cue, entries: [Entry]) -> Bool {
-  any entry in entries { entry.request.cue == cue.number }
+  any entry in entries { edits.names(entry.request, cue) }
 }
 
 // Whether `now` is the same cue, with every level that was recorded in it.
@@ -79,7 +79,7 @@ pub fn revise(take list: List<Cue>, entries: [Entry]) -> Revision {
   claim if succeeds {
     every at, cue in old list {
       is_exposed = any entry in entries {
-        entry.request.cue < cue.number
+        entry.request.last < cue.number
           and entry.request.action is :set(_, _, :tracking)
             | :clear(_, :tracking)
             | :delete(:tracking)
@@ -103,7 +103,7 @@ pub fn revise(take list: List<Cue>, entries: [Entry]) -> Revision {
     }
 
     holds = edits.apply(edit list, entry.request) catch refusal {
-      fail entry.line.mistake(explain(refusal, number_text(entry.request.cue)))
+      fail entry.line.mistake(explain(refusal, entry.request))
     }
 
     applied.push(Applied { line: entry.line, holds })
@@ -112,13 +112,19 @@ pub fn revise(take list: List<Cue>, entries: [Entry]) -> Revision {
   Revision { list, applied }
 }
 
-fn explain(refusal: Refusal, cue: Str) -> Text {
+fn explain(refusal: Refusal, request: Edit) -> Text {
+  first = number_text(request.first)
   match refusal {
-    :no_such_cue => "there is no cue {cue}"
-    :cue_exists => "there is already a cue {cue}"
+    :no_such_cue(number) => "there is no cue {number_text(number)}"
+    :cue_exists => "there is already a cue {first}"
     :not_recorded(channels) => {
       noun = if channels.size == 1 { "channel" } else { "channels" }
-      "cue {cue} has no level of its own for {noun} {syntax.channels_text(channels)}"
+      named = "{noun} {syntax.channels_text(channels)}"
+      if request.first == request.last {
+        "cue {first} has no level of its own for {named}"
+      } else {
+        "no cue from {first} to {number_text(request.last)} has a level of its own for {named}"
+      }
     }
   }
 }

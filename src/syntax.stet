@@ -46,10 +46,30 @@ fn objection(character: Char) -> Text? {
 pub fn Line.mistake(self, message: Str) -> Mistake { Mistake { line_number: @number, message } }
 
 pub fn Line.cue_number(self, word: Str) -> CueNumber {
+  read_cue_number(word) else fail @bad_cue_number(word)
+}
+
+// Reads a run of cues, such as 2-4.5, and returns its first and last. A lone cue is both.
+pub fn Line.cue_run(self, word: Str) -> (CueNumber, CueNumber) {
+  (first_word, last_word) = word.cut('-')
+  first = read_cue_number(first_word) else fail @bad_cue_number(word)
+  last = read_cue_number(last_word else first_word) else fail @bad_cue_number(word)
+  if last < first {
+    fail @mistake("a run of cues can't go backward, but {word} does")
+  }
+
+  (first, last)
+}
+
+fn read_cue_number(word: Str) -> CueNumber? {
   // Thousandths.read alone would also take a sign or an exponent.
   is_plain = word.bytes.all(byte => byte.is_digit() or byte == '.')
   if is_plain and Thousandths.read(word) is some(number) and number >= 0 { return number }
-  fail @mistake("expected a cue number such as 2 or 2.125, but found '{word}'")
+  none
+}
+
+fn Line.bad_cue_number(self, word: Str) -> Mistake {
+  @mistake("expected a cue number such as 2 or 2.125, but found '{word}'")
 }
 
 // Reads a list of channels and ranges, such as 20,1-12.
