@@ -48,6 +48,7 @@ Each line is one edit, and they apply in order.
 | Edit | What it does |
 |-|-|
 | `cue 2 set 5 @ 70` | Records a level for channel 5. |
+| `cue 2 set 5 @ +10`, `cue 2 set 5 @ -10` | Moves channel 5 up or down, by 1 to 100 points. |
 | `cue 2 clear 5` | Removes the cue's own level for channel 5, so that it inherits one. |
 | `cue 2 delete` | Clears all of the cue's levels, and removes it. |
 | `cue 2.5 insert: Lightning` | Adds a cue that looks like the one before it. The label is optional. |
@@ -67,6 +68,16 @@ be cues at that line, and the last can't come before the first. It edits every c
 block, and then carries forward or stops as an edit to the last of them would. For a `set`, the first
 cue records the level, the others have their own levels replaced, and those that inherit go on
 inheriting.
+
+A relative level moves each named channel from the level that each named cue showed before that line,
+whether recorded or inherited. If the first cue inherits a channel, it's only given a level if that
+channel moves. A channel that's off in a cue stays off there, so a blackout stays black. A cue list
+can't have relative levels. This makes a wash ten points brighter through one scene:
+
+    cue 20-35 set 1-12,20 @ +10 cue-only
+
+Careful: levels stop at 0 and at 100, so once a level has hit either, a relative change can't be
+undone by its opposite. `+10` and then `-10` take 95 to 90, and `-10` and then `+10` leave 5 off.
 
 These edits to the list above:
 

@@ -96,7 +96,7 @@ test "a list of over 10,000 channels is refused" {
 expect parse("cue 1\n9223372036854775806-9223372036854775807 @ 5")[0].levels.size == 2
 
 test "a bad level is refused" {
-  word = each("101", "-1", "5.5", "half")
+  word = each("101", "-1", "+10", "5.5", "half")
   expect mistake_in("cue 1\n1 @ {word}")
     == "2: expected a level from 0 to 100, 'full' or 'off', but found '{word}'"
 }

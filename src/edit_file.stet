@@ -1,9 +1,10 @@
 // Reads a file of edits, which has one on each line:
 //
 //     cue 2-4 set 5,7-9 @ 70 cue-only
+//     cue 3 set 1 @ +10
 //     cue 2.5 insert: Lightning
 import ./edits { Action, Edit }
-import ./levels { Reach }
+import ./levels { Offset, Reach, Setting }
 import ./syntax { Line }
 
 // An edit, with the line that asked for it.
@@ -23,7 +24,8 @@ fn parse_edit(line: Line) -> Edit {
   is_cue_only = line.words[line.words.size - 1] == "cue-only"
   reach: Reach = if is_cue_only { :cue_only } else { :tracking }
   action: Action = match line.words[2..line.words.size - if is_cue_only { 1 } else { 0 }] {
-    ["set", channels, "@", level] => :set(line.channels(channels), line.level(level), reach)
+    ["set", channels, "@", level] =>
+      :set(line.channels(channels), parse_setting(line, level), reach)
     ["clear", channels] => :clear(line.channels(channels), reach)
     ["delete"] => :delete(reach)
     ["insert"] => :insert(line.label)
@@ -44,4 +46,13 @@ fn parse_edit(line: Line) -> Edit {
 
   if action is not :insert(_) { line.refuse_label() }
   Edit { first, last, action }
+}
+
+fn parse_setting(line: Line, word: Str) -> Setting {
+  if not word.starts_with("+") and not word.starts_with("-") { return :absolute(line.level(word)) }
+  if word.to_int() is some(number) and Offset.of(number) is some(offset) {
+    return :relative(offset)
+  }
+
+  fail line.mistake("expected +N or -N, with N from 1 to 100, but found '{word}'")
 }

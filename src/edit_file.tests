@@ -3,13 +3,13 @@ import ./syntax { Mistake }
 fn actions(text: Str) -> List<Action> { parse(text).map(entry => entry.request.action) }
 
 expect actions("cue 1 set 5 @ 70\ncue 1 set 5@full cue-only # louder")
-  == [:set([5], 70, :tracking), :set([5], 100, :cue_only)]
+  == [:set([5], :absolute(70), :tracking), :set([5], :absolute(100), :cue_only)]
 
 expect actions("cue 1 clear 5\ncue 1 clear 5 cue-only")
   == [:clear([5], :tracking), :clear([5], :cue_only)]
 
 expect actions("cue 1 set 20,1-3 @ 70\ncue 1 clear 5-5,4")
-  == [:set([1, 2, 3, 20], 70, :tracking), :clear([4, 5], :tracking)]
+  == [:set([1, 2, 3, 20], :absolute(70), :tracking), :clear([4, 5], :tracking)]
 
 expect actions("cue 1 delete\ncue 1 delete cue-only") == [:delete(:tracking), :delete(:cue_only)]
 expect actions("cue 1 insert\ncue 2 insert: Song #2") == [:insert(""), :insert("Song #2")]
@@ -62,8 +62,17 @@ test "a bad run is refused" {
     == "expected a cue number such as 2 or 2.125, but found '{word}'"
 }
 
+expect actions("cue 1 set 5 @ +100\ncue 1 set 5@-1 cue-only")
+  == [:set([5], :relative(100), :tracking), :set([5], :relative(-1), :cue_only)]
+
+test "a bad relative level is refused" {
+  word = each("+0", "-0", "+101", "-101", "+", "-", "+-5", "--5", "+full", "-off", "+1.5", "+1_0")
+  expect mistake_in("cue 1 set 5 @ {word}")
+    == "expected +N or -N, with N from 1 to 100, but found '{word}'"
+}
+
 test "a damaged edit is read or refused" (position: u8, byte: u8) {
-  var bytes = copy "cue 1-2 set 5,7-9 @ 70 cue-only\ncue 2.5 insert: x\ncue 3 clear 1 # a\n".bytes
+  var bytes = copy "cue 1-2 set 5,7-9 @ +70 cue-only\ncue 2.5 insert: x\ncue 3 clear 1 # a\n".bytes
   bytes[Int(position) % bytes.size] = byte
   entries = parse(bytes.utf8_lossy()) catch Mistake(_) { return }
   expect 1 <= entries.size <= 4

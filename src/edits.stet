@@ -1,9 +1,9 @@
 // The edits that a designer can make, and what each promises about the other cues.
 import ./cues { Channel, Channels, Cue, CueNumber, Level, in_order, level_in }
-import ./levels { Reach, reaches }
+import ./levels { Reach, Setting, applied, reaches }
 
 pub type Action =
-  | set(Channels, Level, Reach)
+  | set(Channels, Setting, Reach)
   | clear(Channels, Reach)
   | insert(label: Text)
   | delete(Reach)
@@ -53,15 +53,22 @@ spec fn moved(before: [Cue], at: Int, after: [Cue], request: Edit) -> Int? {
   at + after.size - before.size
 }
 
-// Whether `now` is what an edit makes of a cue that it names, if it doesn't insert or delete it.
-spec fn is_edited(was: Cue, now: Cue, request: Edit) -> Bool {
+// Whether `now` is what an edit makes of the named cue at `at`, if it doesn't insert or delete it.
+spec fn is_edited(before: [Cue], at: Int, now: Cue, request: Edit) -> Bool {
+  was = before.get(at) else return false
   action = request.action
   now.is_block == (action is :block or (was.is_block and action is not :unblock))
     and every channel: Channel {
-      is_recorded = was.number == request.first or was.levels.has(channel)
       match action {
-        :set(named, level, _) if named.has(channel) and is_recorded =>
-          now.levels.get(channel) == level
+        :set(named, setting, _) if named.has(channel) => {
+          shown = level_in(before, at, channel)
+          level = applied(setting, shown)
+          is_given = was.number == request.first and (setting is :absolute(_) or level != shown)
+          match now.levels.get(channel) {
+            some(recorded) => (was.levels.has(channel) or is_given) and recorded == level
+            none => not was.levels.has(channel) and not is_given
+          }
+        }
         :clear(named, _) if named.has(channel) => not now.levels.has(channel)
         else => now.levels.get(channel) == was.levels.get(channel)
       }
@@ -92,8 +99,9 @@ spec fn level_after(
   shown = level_in(list, other, channel)
   inherited = level_in(list, first - 1, channel)
   match action {
-    :set(named, level, reach)
-      if named.has(channel) and reaches(list, first, last, other, channel, reach) => level
+    :set(named, setting, reach)
+      if named.has(channel) and reaches(list, first, last, other, channel, reach) =>
+        applied(setting, shown)
     :clear(named, reach)
       if named.has(channel) and reaches(list, first, last, other, channel, reach) => inherited
     :delete(reach) if reaches(list, first, last, other, channel, reach) => inherited
@@ -178,7 +186,7 @@ pub fn apply(edit list: List<Cue>, request: Edit) -> List<Hold> {
   // The cues that are named get what was asked for, and nothing else.
   claim if succeeds and request.action is not :delete(_) {
     every at, cue in old list {
-      if names(request, cue) { is_edited(cue, list[at], request) }
+      if names(request, cue) { is_edited(old list, at, list[at], request) }
     }
   }
 
@@ -187,6 +195,16 @@ pub fn apply(edit list: List<Cue>, request: Edit) -> List<Hold> {
     every at, cue in old list {
       if request.first < cue.number <= request.last {
         every channel, _ in list[at].levels { cue.levels.has(channel) }
+      }
+    }
+  }
+
+  // In no cue does a relative change light a channel, or move one further than it was asked to.
+  claim if succeeds and request.action is :set(_, :relative(offset), _) {
+    every at in 0..list.size {
+      every channel: Channel {
+        (was, now) = (level_in(old list, at, channel), level_in(list, at, channel))
+        (was != 0 or now == 0) and was + min(offset, 0) <= now <= was + max(offset, 0)
       }
     }
   }
@@ -250,9 +268,9 @@ pub fn apply(edit list: List<Cue>, request: Edit) -> List<Hold> {
   claim if succeeds { has_rising_channels(result) }
 
   match request.action {
-    :set(channels, level, reach) => {
+    :set(channels, setting, reach) => {
       (first, last) = find_run(list, request)
-      change_all(edit list, first, last, channels, level, reach)
+      change_all(edit list, first, last, channels, setting, reach)
     }
     :clear(channels, reach) => {
       (first, last) = find_run(list, request)
@@ -324,30 +342,30 @@ fn change_all(
   first: Size,
   last: Size,
   channels: Channels,
-  level: Level?,
+  setting: Setting?,
   reach: Reach,
 ) -> List<Hold> {
   require first <= last < list.size
   claim only_edits(old list, list, first, last, reach)
-  claim is_changed(old list, list, first, last, channels, level, reach)
+  claim is_changed(old list, list, first, last, channels, setting, reach)
   claim are_holds(result, old list, list, first, last, reach)
 
   var holds = List<Hold>()
   for done, channel in channels {
     invariant only_edits(old list, list, first, last, reach)
-    invariant is_changed(old list, list, first, last, channels[..done], level, reach)
+    invariant is_changed(old list, list, first, last, channels[..done], setting, reach)
     invariant are_holds(holds, old list, list, first, last, reach)
     invariant every hold in holds {
       every left in channels[done..] { hold.channel < left }
     }
 
-    holds.append(change(edit list, first, last, channel, level, reach))
+    holds.append(change(edit list, first, last, channel, setting, reach))
   }
 
   holds
 }
 
-// Whether these channels have the level, as far as it's meant to show, and the rest are as they
+// Whether these channels have the setting, as far as it's meant to show, and the rest are as they
 // were.
 spec fn is_changed(
   before: [Cue],
@@ -355,18 +373,18 @@ spec fn is_changed(
   first: Int,
   last: Int,
   channels: [Channel],
-  level: Level?,
+  setting: Setting?,
   reach: Reach,
 ) -> Bool {
   before.size == after.size and every i in 0..before.size {
     every channel: Channel {
       if channels.has(channel) {
         (not first <= i <= last
-            or after[i].levels.get(channel)
-              == levels.recorded_after(before, first, i, channel, level))
+            or after[i].levels.has(channel)
+              == levels.records_after(before, first, i, channel, setting))
           and level_in(after, i, channel)
             == if reaches(before, first, last, i, channel, reach) {
-              level else level_in(before, first - 1, channel)
+              levels.shown_after(before, first, i, channel, setting)
             } else {
               level_in(before, i, channel)
             }
@@ -431,13 +449,13 @@ fn change(
   first: Size,
   last: Size,
   channel: Channel,
-  level: Level?,
+  setting: Setting?,
   reach: Reach,
 ) -> List<Hold> {
   require first <= last < list.size
   claim are_holds(result, old list, list, first, last, reach)
 
-  held = levels.change(edit list, first, last, channel, level, reach) else return []
+  held = levels.change(edit list, first, last, channel, setting, reach) else return []
   cue = list[held]
   [Hold { cue: cue.number, is_block: cue.is_block, channel, level: cue.levels[channel] }]
 }

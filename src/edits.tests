@@ -10,11 +10,11 @@ fn in_cue(number: CueNumber, action: Action) -> Edit {
 test "a cue is protected from when it's made a block until it's unblocked" {
   var list = read("cue 1; cue 2")
   _ = apply(edit list, in_cue(2, :block))
-  expect apply(edit list, in_cue(1, :set([1], 70, :tracking)))
+  expect apply(edit list, in_cue(1, :set([1], :absolute(70), :tracking)))
     == [Hold { cue: 2, is_block: true, channel: 1, level: 0 }]
 
   _ = apply(edit list, in_cue(2, :unblock))
-  expect apply(edit list, in_cue(1, :set([2], 30, :tracking))).is_empty()
+  expect apply(edit list, in_cue(1, :set([2], :absolute(30), :tracking))).is_empty()
   expect list == read("cue 1; 1@70; 2@30; cue 2; 1@0")
 }
 
@@ -27,13 +27,13 @@ test "clearing a level for one cue only moves it to the next" {
 
 test "an edit that changes no level adds no restoring level" {
   var list = read("cue 1; 1@50; cue 2; cue 3; cue 4 block")
-  expect apply(edit list, in_cue(2, :set([1], 50, each(Reach.all)))).is_empty()
+  expect apply(edit list, in_cue(2, :set([1], :absolute(50), each(Reach.all)))).is_empty()
   expect list == read("cue 1; 1@50; cue 2; 1@50; cue 3; cue 4 block")
 }
 
 test "later inserts and deletes treat a restoring level as an ordinary one" {
   var list = read("cue 1; 1@50; cue 2; cue 3; cue 4")
-  _ = apply(edit list, in_cue(2, :set([1], 70, :cue_only)))
+  _ = apply(edit list, in_cue(2, :set([1], :absolute(70), :cue_only)))
   _ = apply(edit list, in_cue(2.5, :insert("")))
   expect list == read("cue 1; 1@50; cue 2; 1@70; cue 2.5; cue 3; 1@50; cue 4")
 
@@ -79,7 +79,7 @@ test "the last remaining cue can be deleted, even if it's a block" {
 
 test "each channel of a list stops at its own place, and is reported in rising order" {
   var list = read("cue 1; 3@70; cue 2; 2@5; cue 3 block")
-  expect apply(edit list, in_cue(1, :set([1, 2, 3, 4], 70, :tracking))) == [
+  expect apply(edit list, in_cue(1, :set([1, 2, 3, 4], :absolute(70), :tracking))) == [
     Hold { cue: 3, is_block: true, channel: 1, level: 0 },
     Hold { cue: 3, is_block: true, channel: 4, level: 0 },
   ]
@@ -101,7 +101,7 @@ test "a cue can be deleted even if it records more channels than a list may name
 
 test "a run's first cue records the level, and the others only replace their own" {
   var list = read("cue 1; 1@20; cue 2; cue 2.5 block; cue 3; 1@60; cue 4; cue 5 block")
-  expect apply(edit list, Edit { first: 2, last: 3, action: :set([1], 80, :tracking) })
+  expect apply(edit list, Edit { first: 2, last: 3, action: :set([1], :absolute(80), :tracking) })
     == [Hold { cue: 5, is_block: true, channel: 1, level: 60 }]
   expect list
     == read("cue 1; 1@20; cue 2; 1@80; cue 2.5 block; cue 3; 1@80; cue 4; cue 5 block; 1@60")
@@ -110,7 +110,7 @@ test "a run's first cue records the level, and the others only replace their own
 test "a run that leaves its last cue's level as it was adds no restoring level" {
   var list = read("cue 1; 1@30; cue 2; 1@60; cue 3; 1@30; cue 4 block")
   reach = each(Reach.all)
-  action: Action = each(:set([1], 30, reach), :clear([1], reach), :delete(reach))
+  action: Action = each(:set([1], :absolute(30), reach), :clear([1], reach), :delete(reach))
   expect apply(edit list, Edit { first: 2, last: 3, action }).is_empty()
   expect list.last() == read("cue 4 block")[0]
 }

@@ -3,6 +3,47 @@
 import ./cues { Channel, Cue, Level, level_in }
 
 pub type Reach = tracking | cue_only
+pub type Offset = Int where -100 <= it <= 100 and it != 0
+pub type Setting = absolute(Level) | relative(Offset)
+
+// What a setting makes of a level that a cue showed.
+pub spec fn applied(setting: Setting, shown: Int) -> Int {
+  match setting {
+    :absolute(level) => level
+    :relative(_) if shown == 0 => 0
+    :relative(offset) => max(0, min(shown + offset, 100))
+  }
+}
+
+// What the cue at `at` should show, if a change to the run reaches it. Where the run's levels are
+// removed, the one from the cue before the run shows through.
+pub spec fn shown_after(
+  list: [Cue],
+  first: Int,
+  at: Int,
+  channel: Channel,
+  setting: Setting?,
+) -> Int {
+  match setting {
+    some(given) => applied(given, level_in(list, at, channel))
+    none => level_in(list, first - 1, channel)
+  }
+}
+
+// Whether the cue at `at` should record the channel, once the run that it's in has been changed.
+pub spec fn records_after(
+  list: [Cue],
+  first: Int,
+  at: Int,
+  channel: Channel,
+  setting: Setting?,
+) -> Bool {
+  shown = level_in(list, at, channel)
+  0 <= at < list.size
+    and setting is some(given)
+    and (list[at].levels.has(channel)
+      or (at == first and (given is :absolute(_) or applied(given, shown) != shown)))
+}
 
 // Whether a change to the channel in the run is meant to show in the cue at `other`.
 pub spec fn reaches(
@@ -25,21 +66,21 @@ pub spec fn same_headings(a: [Cue], b: [Cue]) -> Bool {
   }
 }
 
-// Makes the run show a level, or with none, removes the levels that it records. Returns the
+// Applies a setting to the run, or with none, removes the levels that it records. Returns the
 // position of the later cue, if any, that was given a level so that it looks as it did.
 pub fn change(
   edit list: List<Cue>,
   first: Size,
   last: Size,
   channel: Channel,
-  level: Level?,
+  setting: Setting?,
   reach: Reach,
 ) -> Size? {
   require first <= last < list.size
 
   claim same_headings(old list, list)
   claim every i in first..=last {
-    list[i].levels.get(channel) == recorded_after(old list, first, i, channel, level)
+    list[i].levels.has(channel) == records_after(old list, first, i, channel, setting)
   }
 
   // The new level shows exactly as far as it's meant to, and all else looks as it did.
@@ -47,7 +88,7 @@ pub fn change(
     every other: Channel {
       level_in(list, i, other)
         == if other == channel and reaches(old list, first, last, i, channel, reach) {
-          level else level_in(old list, first - 1, channel)
+          shown_after(old list, first, i, channel, setting)
         } else {
           level_in(old list, i, other)
         }
@@ -75,10 +116,15 @@ pub fn change(
     // The cues that inherit the channel go on inheriting it.
     if at > first and not list[at].levels.has(channel) { continue }
 
-    if level is some(new) {
-      list[at].levels[channel] = new
-    } else {
-      list[at].levels.swap_remove(channel)
+    match setting {
+      some(:absolute(level)) => list[at].levels[channel] = level
+      some(:relative(offset)) => {
+        // This is the cue's own level or one from before the run, so it hasn't been moved yet.
+        shown = tracked_level(list, at, channel)
+        level = shifted(shown, offset)
+        if level != shown { list[at].levels[channel] = level }
+      }
+      none => list[at].levels.swap_remove(channel)
     }
   }
 
@@ -88,15 +134,9 @@ pub fn change(
   if needs_level { end } else { none }
 }
 
-// What the cue at `at` should record for the channel, once the run that it's in has been changed.
-pub spec fn recorded_after(
-  list: [Cue],
-  first: Int,
-  at: Int,
-  channel: Channel,
-  level: Level?,
-) -> Level? {
-  if 0 <= at < list.size and (at == first or list[at].levels.has(channel)) { level } else { none }
+// A channel that's off stays off, so that a blackout stays black.
+fn shifted(level: Level, offset: Offset) -> Level {
+  if level == 0 { 0 } else { (level + offset).clamp(0, 100) }
 }
 
 fn tracked_level(list: [Cue], at: Size, channel: Channel) -> Level {

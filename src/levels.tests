@@ -2,8 +2,12 @@ import ./cue_file
 
 // Changes channel 1, and returns the revised list. Here a semicolon stands for a line break.
 fn changed(text: Str, at: Size, level: Level?, reach: Reach) -> Text {
+  changed_run(text, at, at, level.map(given => Setting.absolute(given)), reach)
+}
+
+fn changed_run(text: Str, first: Size, last: Size, setting: Setting?, reach: Reach) -> Text {
   var list = cue_file.parse(text.replace(";", "\n"))
-  _ = change(edit list, at, at, 1, level, reach)
+  _ = change(edit list, first, last, 1, setting, reach)
   cue_file.write(list).lines().map(line => line.trim()).join("; ")
 }
 
@@ -47,4 +51,28 @@ test "a cue-only edit of the last cue has nothing to restore" {
 test "an edit that changes no look adds no level to a later cue" {
   expect changed("cue 1; 1@50; cue 2; cue 3 block", 1, 50, each(Reach.all))
     == "cue 1; 1 @ 50; cue 2; 1 @ 50; cue 3 block"
+}
+
+test "a relative change moves a level once, however many cues inherit it" {
+  expect changed_run(
+    "cue 1; 1@50; cue 2; cue 3 block; cue 4; cue 5",
+    1,
+    3,
+    :relative(10),
+    :cue_only,
+  ) == "cue 1; 1 @ 50; cue 2; 1 @ 60; cue 3 block; cue 4; cue 5; 1 @ 50"
+}
+
+test "a relative change stops at 0 and 100, and leaves a blackout black" {
+  list = "cue 1; 1@95; cue 2; 1@0; cue 3; cue 4; 1@5"
+  expect changed_run(list, 0, 3, :relative(10), :tracking)
+    == "cue 1; 1 @ 100; cue 2; 1 @ 0; cue 3; cue 4; 1 @ 15"
+  expect changed_run(list, 0, 3, :relative(-10), :tracking)
+    == "cue 1; 1 @ 85; cue 2; 1 @ 0; cue 3; cue 4; 1 @ 0"
+}
+
+test "the first cue goes on inheriting a level that doesn't move" {
+  start = each("cue 1", "cue 1; 1 @ 0", "cue 1; 1 @ 100")
+  expect changed_run("{start}; cue 2; cue 3; 1@40; cue 4 block", 1, 2, :relative(10), :tracking)
+    == "{start}; cue 2; cue 3; 1 @ 50; cue 4 block; 1 @ 40"
 }

@@ -7,13 +7,15 @@ import ./main
 
 // These ranges are small, so that edits often meet each other.
 type Number = Int where 0 <= it <= 5
-type Brightness = Int where 0 <= it <= 2
+type Brightness = Int where 0 <= it <= 3
+type Nudge = Int where 0 <= it <= 3
 
 // Each of those is a position in one of these. The entries differ in width, and sort wrongly
 // as text.
 const cue_names: List<Text> = ["0", "0.005", "1.25", "1.3", "9", "10"]
 const channel_names: List<Text> = ["9", "10", "11"]
-const level_names: List<Text> = ["0", "5", "100"]
+const percents: List<Int> = [0, 5, 95, 100]
+const nudges: List<Int> = [5, -5, 90, -100]
 
 // `suffix` is how the label ends a line.
 table Label | suffix: Str {
@@ -33,7 +35,15 @@ table Lights | text: Str | members: List<Int> {
   all_three  | "11,9-10" | [0, 1, 2]
 }
 
-type Step = set(Lights, Brightness) | clear(Lights) | insert(Label) | delete | block | unblock
+type Step =
+  | set(Lights, Brightness)
+  | nudge(Lights, Nudge)
+  | clear(Lights)
+  | insert(Label)
+  | delete
+  | block
+  | unblock
+
 data Note { cue: Number, other_end: Number?, step: Step, is_cue_only: Bool }
 data Drawn { label: Label, is_block: Bool, levels: [Brightness?; 3] }
 data Row { number: Int, label: Label, is_block: Bool, look: [Int; 3], is_own: [Bool; 3] }
@@ -76,7 +86,7 @@ fn record_needed_levels(edit rows: List<Row>) -> Text {
       if row.is_own[light] or row.look[light] == look_before(rows, at)[light] { continue }
       rows[at].is_own[light] = true
       purpose = if row.is_block { "keep the block's look" } else { "restore its look" }
-      added = "{channel_names[light]} @ {level_names[row.look[light]]}"
+      added = "{channel_names[light]} @ {row.look[light]}"
       text.add("  added {added} to cue {cue_names[row.number]}, to {purpose}\n")
     }
   }
@@ -88,7 +98,9 @@ fn record_needed_levels(edit rows: List<Row>) -> Text {
 fn note_text(note: Note) -> Text {
   suffix = if note.is_cue_only { " cue-only" } else { "" }
   words = match note.step {
-    :set(lights, level) => "set {lights.text} @ {level_names[level]}{suffix}"
+    :set(lights, level) => "set {lights.text} @ {percents[level]}{suffix}"
+    :nudge(lights, nudge) =>
+      "set {lights.text} @ {if nudges[nudge] > 0 { "+" } else { "" }}{nudges[nudge]}{suffix}"
     :clear(lights) => "clear {lights.text}{suffix}"
     :insert(label) => "insert{label.suffix}"
     :delete => "delete{suffix}"
@@ -130,8 +142,20 @@ fn take_note(edit rows: List<Row>, note: Note) {
   inherited = look_before(rows, start)
   match note.step {
     :set(lights, level) => for light in lights.members {
-      for at in start..end { rows[at].look[light] = level }
+      for at in start..end { rows[at].look[light] = percents[level] }
       rows[start].is_own[light] = true
+      carry(edit rows, end - 1, light, note.is_cue_only)
+    }
+    :nudge(lights, nudge) => for light in lights.members {
+      was = rows[start].look[light]
+      for at in start..end {
+        level = rows[at].look[light]
+        if level > 0 {
+          rows[at].look[light] = min(max(level + nudges[nudge], 0), 100)
+        }
+      }
+
+      if rows[start].look[light] != was { rows[start].is_own[light] = true }
       carry(edit rows, end - 1, light, note.is_cue_only)
     }
     :clear(lights) => for light in lights.members {
@@ -164,9 +188,7 @@ fn list_text(rows: [Row]) -> Text {
   for row in rows {
     text.add(heading(row))
     for light in 0..3 {
-      if row.is_own[light] {
-        text.add("  {channel_names[light]} @ {level_names[row.look[light]]}\n")
-      }
+      if row.is_own[light] { text.add("  {channel_names[light]} @ {row.look[light]}\n") }
     }
   }
 
@@ -187,7 +209,7 @@ fn sheet_text(rows: [Row]) -> Text {
           "cue {cue_names[other.number]}{if row.is_own[light] { " (here)" } else { "" }}"
       }
 
-      (channel, level) = (channel_names[light], level_names[row.look[light]])
+      (channel, level) = (channel_names[light], "{row.look[light]}")
       page.add("{channel.pad_start(9)}{level.pad_start(7)}  {source}\n")
     }
 
@@ -221,7 +243,7 @@ fn changes_text(before: [Row], after: [Row]) -> Text {
 
           if alike[0] != light { continue }
           subject = "{lights_phrase(alike)} {if alike.size == 1 { "was" } else { "were" }}"
-          levels = "{level_names[was.look[light]]}, now {level_names[now.look[light]]}"
+          levels = "{was.look[light]}, now {now.look[light]}"
           text.add("cue {cue_names[number]}: {subject} {levels}\n")
         }
       }
@@ -242,7 +264,10 @@ test "the sheet, the revised list, the summary and a refusal match the model" (
       number: at + 1,
       label: cue.label,
       is_block: cue.is_block,
-      look: arrays.map([0, 1, 2], light => cue.levels[light] else inherited[light]),
+      look: arrays.map(
+        [0, 1, 2],
+        light => cue.levels[light].map(level => percents[level]) else inherited[light],
+      ),
       is_own: arrays.map(cue.levels, level => level is not none),
     })
   }
