@@ -331,6 +331,7 @@ fn insert(edit list: List<Cue>, at: Size, number: CueNumber, label: Str) {
 fn delete(edit list: List<Cue>, first: Size, last: Size, reach: Reach) -> List<Hold> {
   require first <= last < list.size
 
+  // allow(slow-guard): checking that the channels rise costs less than sorting them did.
   holds = change_all(edit list, first, last, cues.channels(list[first..last + 1]), none, reach)
   remove_empty(edit list, first, last)
   holds

@@ -112,7 +112,46 @@ pub fn change(
 
   was = tracked_level(list, last, channel)
   end = end_of_reach(list, last, channel, reach)
+  rewrite_run(edit list, first, last, channel, setting)
+
+  is_exposed = end < list.size and not list[end].levels.has(channel)
+  needs_level = is_exposed and tracked_level(list, last, channel) != was
+  if needs_level { list[end].levels[channel] = was }
+
+  // The looks follow from the records, a stretch of the list at a time.
+  prove every i in 0..list.size {
+    every other: Channel {
+      if other != channel or i < first { level_in(list, i, other) == level_in(old list, i, other) }
+    }
+  }
+
+  prove every i in first..=last {
+    level_in(list, i, channel) == shown_after(old list, first, i, channel, setting)
+  }
+
+  prove every i in last..end { level_in(old list, i, channel) == was }
+  prove every i in last..end { level_in(list, i, channel) == level_in(list, last, channel) }
+  prove if end < list.size {
+    level_in(list, end, channel) == level_in(old list, end, channel)
+  }
+
+  prove every i in end..list.size { level_in(list, i, channel) == level_in(old list, i, channel) }
+
+  if needs_level { end } else { none }
+}
+
+// Changes what the run's own cues record, and protects no later cue.
+fn rewrite_run(edit list: List<Cue>, first: Size, last: Size, channel: Channel, setting: Setting?) {
+  require first <= last < list.size
+  claim is_rewritten(old list, list, first, last + 1, channel, setting)
+  claim every i in first..=last {
+    level_in(list, i, channel) == shown_after(old list, first, i, channel, setting)
+  }
+
   for at in first..last + 1 {
+    invariant is_rewritten(old list, list, first, at, channel, setting)
+    invariant level_in(list, first - 1, channel) == level_in(old list, first - 1, channel)
+
     // The cues that inherit the channel go on inheriting it.
     if at > first and not list[at].levels.has(channel) { continue }
 
@@ -127,11 +166,29 @@ pub fn change(
       none => list[at].levels.swap_remove(channel)
     }
   }
+}
 
-  is_exposed = end < list.size and not list[end].levels.has(channel)
-  needs_level = is_exposed and tracked_level(list, last, channel) != was
-  if needs_level { list[end].levels[channel] = was }
-  if needs_level { end } else { none }
+// Whether the cues from `first` up to `end` record what they should, and nothing else has changed.
+spec fn is_rewritten(
+  before: [Cue],
+  after: [Cue],
+  first: Int,
+  end: Int,
+  channel: Channel,
+  setting: Setting?,
+) -> Bool {
+  same_headings(before, after) and every i in 0..before.size {
+    every other: Channel {
+      if other == channel and first <= i < end {
+        after[i].levels.has(channel) == records_after(before, first, i, channel, setting)
+          and if after[i].levels.get(channel) is some(level) {
+            level == shown_after(before, first, i, channel, setting)
+          }
+      } else {
+        after[i].levels.get(other) == before[i].levels.get(other)
+      }
+    }
+  }
 }
 
 // A channel that's off stays off, so that a blackout stays black.
