@@ -131,6 +131,8 @@ pub fn change(
 
   prove every i in last..end { level_in(old list, i, channel) == was }
   prove every i in last..end { level_in(list, i, channel) == level_in(list, last, channel) }
+
+  // The cue where the change stops looks as it did, and so all those after it do too.
   prove if end < list.size {
     level_in(list, end, channel) == level_in(old list, end, channel)
   }
@@ -201,8 +203,6 @@ fn tracked_level(list: [Cue], at: Size, channel: Channel) -> Level {
   claim result == level_in(list, at, channel)
 
   for i in reverse 0..at + 1 {
-    invariant level_in(list, i - 1, channel) == level_in(list, at, channel)
-
     if list[i].levels.get(channel) is some(level) { return level }
   }
 
@@ -218,8 +218,6 @@ fn end_of_reach(list: [Cue], at: Size, channel: Channel, reach: Reach) -> Size {
   }
 
   for next in at + 1..list.size {
-    invariant reaches(list, at, at, next - 1, channel, reach)
-
     if reach is :cue_only or list[next].is_block or list[next].levels.has(channel) { return next }
   }
 
