@@ -48,14 +48,14 @@ Each line is one edit, and they apply in order.
 | Edit | What it does |
 |-|-|
 | `cue 2 set 5 @ 70` | Records a level for channel 5. |
-| `cue 2 set 5 @ +10`, `cue 2 set 5 @ -10` | Moves channel 5 up or down, by 1 to 100 points. |
+| `cue 2 set 5 @ +10` | Moves channel 5 up by 10 points. Write `+N` or `-N`, with N from 1 to 100. |
 | `cue 2 clear 5` | Removes the cue's own level for channel 5, so that it inherits one. |
 | `cue 2 delete` | Clears all of the cue's levels, and removes it. |
 | `cue 2.5 insert: Lightning` | Adds a cue that looks like the one before it. The label is optional. |
 | `cue 4 block`, `cue 4 unblock` | Protects the cue's look from the edits below this line, or stops doing so. |
 
-`set` and `clear` take a list of channels too, as in `cue 2 clear 20,1-12`. A `clear` is only refused
-if there's nothing at all to remove.
+`set` and `clear` take a list of channels too, as in `cue 2 clear 20,1-12`. A `clear` is only
+refused if there's nothing at all to remove.
 
 A `set`, `clear` or `delete` carries forward until it meets a block or the channel's next recorded
 level. If it would change a level that the block inherited, the block is given that level as its
@@ -64,15 +64,15 @@ protects the cues as they are at that line, so put any inserts and deletes above
 edits.
 
 A `set`, `clear` or `delete` may name a run of cues, as in `cue 2-4.5 set 5 @ 70`. Both ends have to
-be cues at that line, and the last can't come before the first. It edits every cue in the run, even a
-block, and then carries forward or stops as an edit to the last of them would. For a `set`, the first
-cue records the level, the others have their own levels replaced, and those that inherit go on
+be cues at that line, and the last can't come before the first. It edits every cue in the run, even
+a block, and then carries forward or stops as an edit to the last of them would. For a `set`, the
+first cue records the level, the others have their own levels replaced, and those that inherit go on
 inheriting.
 
-A relative level moves each named channel from the level that each named cue showed before that line,
-whether recorded or inherited. If the first cue inherits a channel, it's only given a level if that
-channel moves. A channel that's off in a cue stays off there, so a blackout stays black. A cue list
-can't have relative levels. This makes a wash ten points brighter through one scene:
+A relative level moves each named channel from the level that each named cue showed before that
+line, whether recorded or inherited. If the first cue inherits a channel, it's only given a level if
+that channel moves. A channel that's off in a cue stays off there, so a blackout stays black. A cue
+list can't have relative levels. This makes a wash ten points brighter through one scene:
 
     cue 20-35 set 1-12,20 @ +10 cue-only
 
@@ -118,22 +118,27 @@ These are proved for every cue list:
 - The channels that are worked out for the sheet are just those that some cue records, in ascending
   order.
 
-For each single edit:
+For each single edit, whether it names one cue or a run:
 
-- The cue that's named gets what was asked for: the level is set or cleared, or the cue is blocked,
-  unblocked or removed. An inserted cue has its label, isn't a block, records nothing and looks like
-  the one before it. No other cue comes or goes, and the cues stay in order.
-- An ordinary `set`, `clear` or `delete` shows up to the next block or that channel's next recorded
-  level, and changes the look of nothing else.
-- An edit never changes the look of an earlier cue, or of a block other than the one that it names.
-- A cue-only edit changes the look of no other cue. Nor does inserting, blocking or unblocking.
-- An edit never changes a label. In another cue, it never changes or removes a recorded level, or
-  changes whether that cue is a block.
-- A level is only added to another cue if that's a later one that has to keep its look, had no level
-  of its own, and would look different without it. The summary is given just those levels, once
-  each.
+- The cues that are named get what was asked for: the levels are set, moved or cleared, or the cues
+  are blocked, unblocked or removed. An inserted cue has its label, isn't a block, records nothing
+  and looks like the one before it. No other cue comes or goes, and the cues stay in order.
+- A relative change moves each named channel in each named cue just once, from the level that it
+  showed there, and stops at 0 and 100. It lights no channel that was off, in any cue.
+- No cue in a run but the first gains a level of its own. In a relative change, the first only gains
+  one for a channel that moves.
+- An ordinary `set`, `clear` or `delete` shows on from the last cue that it names, up to the next
+  block or that channel's next recorded level, and changes the look of nothing else.
+- An edit never changes the look of an earlier cue, or of a block that it doesn't name.
+- A cue-only edit changes the look of no cue that it doesn't name. Inserting, blocking and
+  unblocking change no look.
+- An edit never changes a label. In a cue that it doesn't name, it never changes or removes a
+  recorded level, or changes whether that cue is a block.
+- A level is only added to a cue that isn't named if that's a later one that has to keep its look,
+  had no level of its own, and would look different without it once the whole line is done. The
+  summary is given just those levels, once each, by rising channel.
 - An edit is refused exactly when it inserts a cue that's there already, does anything else to a cue
-  that's missing, or clears a level that the cue doesn't record.
+  or an end of a run that's missing, or is a `clear` with nothing at all to remove.
 
 For a whole file of edits:
 
@@ -158,12 +163,14 @@ For the command:
 The rest is only tested:
 
 - Reading and writing the files, and so that the revised list gives the same sheet when it's read
-  again.
-- The text of the sheet, the summary and the messages, and working out "What changed".
+  again. That includes reading lists of channels, runs and relative levels, and refusing bad ones.
+- The text of the sheet, the summary and the messages, and working out "What changed" and which
+  channels share a line there.
 - That the list does get saved, that a link to an input counts as that input, and that a crash
   leaves either the old output file or the new.
 - What happens when two runs save to the same file at once.
 
 The main test compares all that the command prints and saves, and the edits that it refuses, with a
 plain model, on generated shows of up to six cues and three channels. A script checks the blocks and
-the revised list on a show of 2,000 cues and 1,000 channels.
+the revised list on a show of 2,000 cues and 1,000 channels, and another edits 10,000 channels
+through a run of nearly 200 cues.
