@@ -1,7 +1,6 @@
 // Compares the whole command with a plain model, which shares no code with it. The model works the
 // other way round: it stores each cue's full look, edits the looks as the spec says, and only then
 // records whichever levels those looks need.
-import arrays
 import server/scenarios { CommandResult, read_file, run_command }
 import ./main
 
@@ -259,17 +258,14 @@ test "the sheet, the revised list, the summary and a refusal match the model" (
 ) with scenarios {
   var original = List<Row>()
   for at, cue in drawn {
-    inherited = look_before(original, at)
-    original.push(Row {
-      number: at + 1,
-      label: cue.label,
-      is_block: cue.is_block,
-      look: arrays.map(
-        [0, 1, 2],
-        light => cue.levels[light].map(level => percents[level]) else inherited[light],
-      ),
-      is_own: arrays.map(cue.levels, level => level is not none),
-    })
+    var look = look_before(original, at), is_own = [false; 3]
+    for light in 0..3 {
+      level = cue.levels[light] else continue
+      look[light] = percents[level]
+      is_own[light] = true
+    }
+
+    original.push(Row { number: at + 1, label: cue.label, is_block: cue.is_block, look, is_own })
   }
 
   var rows = copy original, edits = "", count = 0, applied = ""
