@@ -1,18 +1,22 @@
 # Notes
 
 ## Open questions about the spec
-- Is `cue 2-2 block` allowed? The ticket says that `cue 2-2` is `cue 2`, and also that a run with
-  `insert`, `block` or `unblock` is a mistake. For now it's a mistake, as it always has been.
+- What should `trace` do when a block is the source, or lies between the source and the named cue?
+  The ticket doesn't mention blocks, and changing the source would change the block's look, against
+  rule 2. For now the trace stops short: the cue after the last such block records the new level,
+  and the summary says so. The block, the source and the cues between them stay as they were.
 
 ## Rules that must always hold
 1. The sheet shows each channel at the level that was last recorded for it, or off if there's none,
    and names the cue that recorded it.
-2. An edit never changes the look of an earlier cue, or of a block that it doesn't name, even in
-   channels that the block inherited or that were off. A run names every cue in it.
+2. An edit never changes the look of a block that it doesn't name, even in channels that the block
+   inherited or that were off. Only a traced edit changes an earlier cue. A run names every cue in
+   it, and a traced edit names just one cue, and not its sources.
 3. My ordinary edit carries forward from the last cue that it names, up to the next block or that
-   channel's next recorded level, and changes no other cue and no other channel.
+   channel's next recorded level. It changes no other channel, and without `trace`, no other cue.
 4. My cue-only edit changes the look of no cue but those that it names.
-5. An edit never overwrites or removes a level that I recorded in a cue that it doesn't name.
+5. An edit never overwrites or removes a level that I recorded in a cue that it doesn't name, except
+   that a traced edit replaces the level at a channel's source.
 6. The revised list, when it's read again, gives the sheet that I was shown.
 7. A file that was there before the run is never overwritten, unless I name it with `--out` and also
    give `--force`.
@@ -21,12 +25,19 @@
 9. A relative change moves each named channel in each named cue just once, however many cues it's
    inherited through, and never lights a channel that was off there.
 10. No cue in a run but the first gains a level of its own, so my tracking survives.
+11. After a traced edit, the cue that I named looks as it would after the same edit without `trace`.
+12. A traced edit changes no channel that it doesn't name, and no channel in a cue before that
+    channel's source.
+13. A channel that's off in the named cue isn't traced, so an earlier blackout stays black.
 
 ## Other rules
 - The sheet lists the channels that some cue of the revised list records, in ascending order.
 - An edit that changes no level adds no restoring level. Nor does a run that leaves its last cue's
   level as it was.
 - A relative change that moves nothing is accepted, and counts as an edit.
+- A traced edit that leaves a lit channel's level as it was records nothing, even after a block.
+- A block that a traced edit names doesn't stop that trace, and goes on inheriting the level.
+- `cue 2-2` counts as a run, so it's a mistake with `trace`, `insert`, `block` and `unblock`.
 - A channel that a relative change takes down to 0 is off, so a later `+N` leaves it off.
 - The limit of 10,000 channels is on one list. A cue may record more, and `delete` takes them all.
 - A cue-only edit leaves no mark in the list. Its restoring level is an ordinary level afterwards,
