@@ -16,8 +16,10 @@ pub data Edit { first: CueNumber, last: CueNumber, action: Action }
 
 pub type Refusal = no_such_cue(CueNumber) | cue_exists | not_recorded(Channels)
 
+pub type Purpose = keep_block | restore
+
 // A level that an edit added to a later cue, so that the cue looks as it did.
-pub data Hold { cue: CueNumber, is_block: Bool, channel: Channel, level: Level }
+pub data Hold { cue: CueNumber, purpose: Purpose, channel: Channel, level: Level }
 
 pub spec fn names(request: Edit, cue: Cue) -> Bool { request.first <= cue.number <= request.last }
 
@@ -133,7 +135,7 @@ spec fn is_needed(hold: Hold, before: [Cue], at: Int, after: [Cue], now: Int) ->
   0 <= at < before.size
     and 0 <= now < after.size
     and hold.cue == before[at].number
-    and hold.is_block == before[at].is_block
+    and hold.purpose == if before[at].is_block { Purpose.keep_block } else { Purpose.restore }
     and not before[at].levels.has(hold.channel)
     and after[now].levels.get(hold.channel) == hold.level
     and hold.level == level_in(before, at, hold.channel)
@@ -424,7 +426,7 @@ spec fn are_holds(
       first <= i <= last or is_reported(before[i], after[i], holds)
     }
     and every hold in holds {
-      (hold.is_block or reach is :cue_only)
+      (hold.purpose is :keep_block or reach is :cue_only)
         and any i in last + 1..before.size { is_needed(hold, before, i, after, i) }
     }
 }
@@ -458,5 +460,6 @@ fn change(
 
   held = levels.change(edit list, first, last, channel, setting, reach) else return []
   cue = list[held]
-  [Hold { cue: cue.number, is_block: cue.is_block, channel, level: cue.levels[channel] }]
+  purpose: Purpose = if cue.is_block { :keep_block } else { :restore }
+  [Hold { cue: cue.number, purpose, channel, level: cue.levels[channel] }]
 }

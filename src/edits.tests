@@ -11,7 +11,7 @@ test "a cue is protected from when it's made a block until it's unblocked" {
   var list = read("cue 1; cue 2")
   _ = apply(edit list, in_cue(2, :block))
   expect apply(edit list, in_cue(1, :set([1], :absolute(70), :tracking)))
-    == [Hold { cue: 2, is_block: true, channel: 1, level: 0 }]
+    == [Hold { cue: 2, purpose: :keep_block, channel: 1, level: 0 }]
 
   _ = apply(edit list, in_cue(2, :unblock))
   expect apply(edit list, in_cue(1, :set([2], :absolute(30), :tracking))).is_empty()
@@ -21,7 +21,7 @@ test "a cue is protected from when it's made a block until it's unblocked" {
 test "clearing a level for one cue only moves it to the next" {
   var list = read("cue 1; 1@50; cue 2")
   expect apply(edit list, in_cue(1, :clear([1], :cue_only)))
-    == [Hold { cue: 2, is_block: false, channel: 1, level: 50 }]
+    == [Hold { cue: 2, purpose: :restore, channel: 1, level: 50 }]
   expect list == read("cue 1; cue 2; 1@50")
 }
 
@@ -59,8 +59,8 @@ test "an inserted cue goes in by its number, and records nothing" {
 test "deleting a cue takes its levels out of the cues up to the next block" {
   var list = read("cue 1; 1@10; cue 2; 2@60; 1@50; 3@5; cue 3; 3@9; cue 4 block")
   expect apply(edit list, in_cue(2, :delete(:tracking))) == [
-    Hold { cue: 4, is_block: true, channel: 1, level: 50 },
-    Hold { cue: 4, is_block: true, channel: 2, level: 60 },
+    Hold { cue: 4, purpose: :keep_block, channel: 1, level: 50 },
+    Hold { cue: 4, purpose: :keep_block, channel: 2, level: 60 },
   ]
   expect list == read("cue 1; 1@10; cue 3; 3@9; cue 4 block; 1@50; 2@60")
 }
@@ -80,8 +80,8 @@ test "the last remaining cue can be deleted, even if it's a block" {
 test "each channel of a list stops at its own place, and is reported in rising order" {
   var list = read("cue 1; 3@70; cue 2; 2@5; cue 3 block")
   expect apply(edit list, in_cue(1, :set([1, 2, 3, 4], :absolute(70), :tracking))) == [
-    Hold { cue: 3, is_block: true, channel: 1, level: 0 },
-    Hold { cue: 3, is_block: true, channel: 4, level: 0 },
+    Hold { cue: 3, purpose: :keep_block, channel: 1, level: 0 },
+    Hold { cue: 3, purpose: :keep_block, channel: 4, level: 0 },
   ]
   expect list == read("cue 1; 1-4@70; cue 2; 2@5; cue 3 block; 1,4@0")
 }
@@ -102,7 +102,7 @@ test "a cue can be deleted even if it records more channels than a list may name
 test "a run's first cue records the level, and the others only replace their own" {
   var list = read("cue 1; 1@20; cue 2; cue 2.5 block; cue 3; 1@60; cue 4; cue 5 block")
   expect apply(edit list, Edit { first: 2, last: 3, action: :set([1], :absolute(80), :tracking) })
-    == [Hold { cue: 5, is_block: true, channel: 1, level: 60 }]
+    == [Hold { cue: 5, purpose: :keep_block, channel: 1, level: 60 }]
   expect list
     == read("cue 1; 1@20; cue 2; 1@80; cue 2.5 block; cue 3; 1@80; cue 4; cue 5 block; 1@60")
 }

@@ -17,7 +17,11 @@ fn describe(applied: Applied) -> Text {
   label = if line.label.is_empty() { "" } else { ": {printf.replace_control_chars(line.label)}" }
   var text = "line {line.number}: {line.words.join(" ")}{label}\n"
   for hold in applied.holds {
-    purpose = if hold.is_block { "to keep the block's look" } else { "to restore its look" }
+    purpose = match hold.purpose {
+      :keep_block => "to keep the block's look"
+      :restore => "to restore its look"
+    }
+
     text.add("  added {hold.channel} @ {hold.level} to cue {number_text(hold.cue)}, {purpose}\n")
   }
 
