@@ -4,6 +4,7 @@ import ./levels { Reach, Setting, applied, reaches }
 
 pub type Action =
   | set(Channels, Setting, Reach)
+  | trace(Channels, Setting)  // This is a set that changes each channel at its source.
   | clear(Channels, Reach)
   | insert(label: Text)
   | delete(Reach)
@@ -16,19 +17,22 @@ pub data Edit { first: CueNumber, last: CueNumber, action: Action }
 
 pub type Refusal = no_such_cue(CueNumber) | cue_exists | not_recorded(Channels)
 
-pub type Purpose = keep_block | restore
+pub type Purpose = keep_block | restore | start_after_block
 
-// A level that an edit added to a later cue, so that the cue looks as it did.
+// A level that an edit added to a later cue, so that the cue looks as it did, or that a trace added
+// to the cue after a block, so that the block does.
 pub data Hold { cue: CueNumber, purpose: Purpose, channel: Channel, level: Level }
 
 pub spec fn names(request: Edit, cue: Cue) -> Bool { request.first <= cue.number <= request.last }
 
 // Whether the edit has to leave this cue looking as it did.
 pub spec fn is_protected(cue: Cue, request: Edit) -> Bool {
-  cue.number < request.first or match request.action {
+  match request.action {
     :set(_, _, reach) | :clear(_, reach) | :delete(reach) => {
-      cue.number > request.last and (cue.is_block or reach is :cue_only)
+      cue.number < request.first
+        or (cue.number > request.last and (cue.is_block or reach is :cue_only))
     }
+    :trace(_, _) => cue.is_block and not names(request, cue)
     :insert(_) | :block | :unblock => true
   }
 }
@@ -168,7 +172,7 @@ spec fn is_allowed(list: [Cue], request: Edit) -> Bool {
       names(request, cue) and any channel in channels { cue.levels.has(channel) }
     }
     :insert(_) => not has_cue(list, request.first)
-    :set(_, _, _) | :delete(_) | :block | :unblock => has_both_ends
+    :set(_, _, _) | :trace(_, _) | :delete(_) | :block | :unblock => has_both_ends
   }
 }
 
@@ -273,6 +277,10 @@ pub fn apply(edit list: List<Cue>, request: Edit) -> List<Hold> {
     :set(channels, setting, reach) => {
       (first, last) = find_run(list, request)
       change_all(edit list, first, last, channels, setting, reach)
+    }
+    :trace(channels, setting) => {
+      at = find(list, request.first)
+      trace_all(edit list, at, channels, setting)
     }
     :clear(channels, reach) => {
       (first, last) = find_run(list, request)
@@ -462,4 +470,28 @@ fn change(
   cue = list[held]
   purpose: Purpose = if cue.is_block { :keep_block } else { :restore }
   [Hold { cue: cue.number, purpose, channel, level: cue.levels[channel] }]
+}
+
+// Each channel has its own source, and tracing one leaves the others alone.
+fn trace_all(edit list: List<Cue>, at: Size, channels: Channels, setting: Setting) -> List<Hold> {
+  require at < list.size
+
+  var holds = List<Hold>()
+  for channel in channels { holds.append(trace_channel(edit list, at, channel, setting)) }
+
+  holds
+}
+
+// A trace is an ordinary change to the run from where it starts to the cue at `at`.
+fn trace_channel(edit list: List<Cue>, at: Size, channel: Channel, setting: Setting) -> List<Hold> {
+  require at < list.size
+
+  first = levels.start_of_trace(list, at, channel, setting) else return []
+  stops_short = not list[first].levels.has(channel) and levels.tracked_level(list, at, channel) != 0
+  holds = change(edit list, first, at, channel, setting, :tracking)
+  if not stops_short { return holds }
+
+  cue = list[first]
+  hold = Hold { cue: cue.number, purpose: :start_after_block, channel, level: cue.levels[channel] }
+  [hold] + holds
 }

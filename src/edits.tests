@@ -126,3 +126,45 @@ test "clearing a run is only refused if none of its cues has anything to remove"
   _ = apply(edit list, Edit { first: 2, last: 4, action: :clear([1, 2], :tracking) })
   expect list == read("cue 1; 1@50; cue 2; cue 3; cue 4; cue 5; 1@10")
 }
+
+test "a trace changes each channel at its own source, and then carries forward" {
+  var list = read("cue 1; 1,2,4@50; cue 2; 2@95; cue 3; 3@5; cue 4; 1@25; cue 5 block")
+  expect apply(edit list, in_cue(3, :trace([1, 2, 3], :relative(10)))) == [
+    Hold { cue: 5, purpose: :keep_block, channel: 2, level: 95 },
+    Hold { cue: 5, purpose: :keep_block, channel: 3, level: 5 },
+  ]
+  expect list
+    == read("cue 1; 1@60; 2,4@50; cue 2; 2@100; cue 3; 3@15; cue 4; 1@25; cue 5 block; 2@95; 3@5")
+}
+
+test "a channel that's off isn't traced" {
+  start = each("cue 1; cue 2", "cue 1; 1@60; cue 2; 1@0", "cue 1; cue 2 block")
+  setting: Setting = each(:absolute(80), :absolute(0), :relative(10))
+  var traced = read("{start}; cue 3; cue 4 block"), plain = read("{start}; cue 3; cue 4 block")
+  expect apply(edit traced, in_cue(3, :trace([1], setting)))
+    == apply(edit plain, in_cue(3, :set([1], setting, :tracking)))
+  expect traced == plain
+}
+
+test "a trace stops short of the last block that shows the level, even if that's the source" {
+  start = each("cue 1; 1@50; cue 2 block; cue 3 block", "cue 1; 1@20; cue 3 block; 1@50")
+  var list = read("{start}; cue 4; cue 5; cue 6 block")
+  expect apply(edit list, in_cue(each(4, 5), :trace([1], each(:absolute(60), :relative(10))))) == [
+    Hold { cue: 4, purpose: :start_after_block, channel: 1, level: 60 },
+    Hold { cue: 6, purpose: :keep_block, channel: 1, level: 50 },
+  ]
+  expect list == read("{start}; cue 4; 1@60; cue 5; cue 6 block; 1@50")
+}
+
+test "a block doesn't stop a trace if it's the named cue, or comes before the source" {
+  var list = read("cue 1 block; 1@20; cue 2; 1@50; cue 3; cue 4 block")
+  expect apply(edit list, in_cue(4, :trace([1], :absolute(70)))).is_empty()
+  expect list == read("cue 1 block; 1@20; cue 2; 1@70; cue 3; cue 4 block")
+}
+
+test "a trace that changes no level records nothing after a block" {
+  text = "cue 1; 1@100; cue 2 block; cue 3; cue 4"
+  var list = read(text)
+  expect apply(edit list, in_cue(4, :trace([1], each(:absolute(100), :relative(10))))).is_empty()
+  expect list == read(text)
+}

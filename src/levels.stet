@@ -198,7 +198,7 @@ fn shifted(level: Level, offset: Offset) -> Level {
   if level == 0 { 0 } else { (level + offset).clamp(0, 100) }
 }
 
-fn tracked_level(list: [Cue], at: Size, channel: Channel) -> Level {
+pub fn tracked_level(list: [Cue], at: Size, channel: Channel) -> Level {
   require at < list.size
   claim result == level_in(list, at, channel)
 
@@ -207,6 +207,30 @@ fn tracked_level(list: [Cue], at: Size, channel: Channel) -> Level {
   }
 
   0
+}
+
+// Returns the position of the cue where a traced change to the cue at `at` starts. That's the
+// channel's source, unless a block is in the way or the channel is off. Returns none if the source
+// has the level already.
+pub fn start_of_trace(list: [Cue], at: Size, channel: Channel, setting: Setting) -> Size? {
+  require at < list.size
+
+  shown = tracked_level(list, at, channel)
+  if shown == 0 { return at }
+
+  level = match setting {
+    :absolute(given) => given
+    :relative(offset) => shifted(shown, offset)
+  }
+
+  if level == shown { return none }
+
+  var first = at
+  while first > 0 and not list[first].levels.has(channel) and not list[first - 1].is_block {
+    first -= 1
+  }
+
+  first
 }
 
 // Returns the position of the first later cue that a change stops at, or else the list's size.

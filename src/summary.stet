@@ -20,6 +20,7 @@ fn describe(applied: Applied) -> Text {
     purpose = match hold.purpose {
       :keep_block => "to keep the block's look"
       :restore => "to restore its look"
+      :start_after_block => "since a trace stops at a block"
     }
 
     text.add("  added {hold.channel} @ {hold.level} to cue {number_text(hold.cue)}, {purpose}\n")
