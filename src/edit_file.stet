@@ -1,7 +1,7 @@
 // Reads a file of edits, which has one on each line:
 //
 //     cue 2-4 set 5,7-9 @ 70 cue-only
-//     cue 3 set 1 @ +10
+//     cue 3 set 1 @ +10 trace
 //     cue 2.5 insert: Lightning
 import ./edits { Action, Edit }
 import ./levels { Offset, Reach, Setting }
@@ -21,9 +21,17 @@ fn parse_edit(line: Line) -> Edit {
   ["cue", run, ..] = line.words else fail line.mistake(forms)
   (first, last) = line.cue_run(run)
 
-  is_cue_only = line.words[line.words.size - 1] == "cue-only"
+  if line.words is [.., "trace", "cue-only"] | [.., "cue-only", "trace"] {
+    fail line.mistake("an edit can't be both traced and cue-only")
+  }
+
+  is_cue_only = line.words.last() == "cue-only"
+  is_traced = line.words.last() == "trace"
   reach: Reach = if is_cue_only { :cue_only } else { :tracking }
-  action: Action = match line.words[2..line.words.size - if is_cue_only { 1 } else { 0 }] {
+  end = line.words.size - if is_cue_only or is_traced { 1 } else { 0 }
+  action: Action = match line.words[2..end] {
+    ["set", channels, "@", level] if is_traced =>
+      :trace(line.channels(channels), parse_setting(line, level))
     ["set", channels, "@", level] =>
       :set(line.channels(channels), parse_setting(line, level), reach)
     ["clear", channels] => :clear(line.channels(channels), reach)
@@ -32,6 +40,11 @@ fn parse_edit(line: Line) -> Edit {
     ["block"] => :block
     ["unblock"] => :unblock
     else => fail line.mistake(forms)
+  }
+
+  if is_traced {
+    if action is not :trace(_, _) { fail line.mistake("only set can be traced") }
+    if run.has('-') { fail line.mistake("a traced edit can't name a run of cues") }
   }
 
   if action is :insert(_) | :block | :unblock {

@@ -71,9 +71,35 @@ test "a bad relative level is refused" {
     == "expected +N or -N, with N from 1 to 100, but found '{word}'"
 }
 
+expect actions("cue 1 set 5,1 @ 70 trace\ncue 1 set 5@-1 trace # dimmer\ncue 2 insert: trace")
+  == [:trace([1, 5], :absolute(70)), :trace([5], :relative(-1)), :insert("trace")]
+
+test "only a set of one cue can be traced, and not if it's cue-only" {
+  expect mistake_in("cue 1 {each("clear 5", "delete", "insert", "block", "unblock")} trace")
+    == "only set can be traced"
+  expect mistake_in("cue {each("1-2", "2-2")} set 5 @ 70 trace")
+    == "a traced edit can't name a run of cues"
+  expect mistake_in("cue 1 set 5 @ 70 {each("trace cue-only", "cue-only trace")}")
+    == "an edit can't be both traced and cue-only"
+}
+
+test "a misplaced trace isn't taken for an ordinary edit" {
+  words = each("trace", "trace set 5 @ 70", "set 5 @ 70 traced", "set 5 @ 70 trace trace")
+  expect mistake_in("cue 1 {words}") == forms
+  expect mistake_in("cue 1 set 5 @ 70: trace")
+    == "only a line that starts a new cue can have a label"
+}
+
 test "a damaged edit is read or refused" (position: u8, byte: u8) {
   var bytes = copy "cue 1-2 set 5,7-9 @ +70 cue-only\ncue 2.5 insert: x\ncue 3 clear 1 # a\n".bytes
   bytes[Int(position) % bytes.size] = byte
   entries = parse(bytes.utf8_lossy()) catch Mistake(_) { return }
   expect 1 <= entries.size <= 4
+}
+
+test "a damaged trace is read or refused" (position: u8, byte: u8) {
+  var bytes = copy "cue 1.2 set 5,7-9 @ +70 trace\n".bytes
+  bytes[Int(position) % bytes.size] = byte
+  entries = parse(bytes.utf8_lossy()) catch Mistake(_) { return }
+  expect entries.size <= 1
 }

@@ -37,6 +37,8 @@ table Lights | text: Str | members: List<Int> {
 type Step =
   | set(Lights, Brightness)
   | nudge(Lights, Nudge)
+  | traced_set(Lights, Brightness)
+  | traced_nudge(Lights, Nudge)
   | clear(Lights)
   | insert(Label)
   | delete
@@ -71,35 +73,57 @@ fn carry(edit rows: List<Row>, at: Int, light: Int, is_cue_only: Bool) {
 
 // Returns the numbers of the first and last cues that the note names.
 fn ends(note: Note) -> (Int, Int) {
-  if note.step is :insert(_) | :block | :unblock { return (note.cue, note.cue) }
+  if note.step is :insert(_) | :block | :unblock | :traced_set(_, _) | :traced_nudge(_, _) {
+    return (note.cue, note.cue)
+  }
+
   other = note.other_end else note.cue
   (min(note.cue, other), max(note.cue, other))
 }
 
-// Returns the summary's lines for the levels that it adds.
-fn record_needed_levels(edit rows: List<Row>) -> Text {
+// Gives the cue at `at` a new level, and with it the cues back to the one where that was set. But
+// no earlier block changes, and the level doesn't get past one.
+fn trace_back(edit rows: List<Row>, at: Int, light: Int, level: Int) {
+  source = rows[..at + 1].find_last_where(row => row.is_own[light]) else panic("it's lit")
+  after_blocks = rows[..at].find_last_where(row => row.is_block).map(block => block + 1) else 0
+  for earlier in max(source, after_blocks)..=at { rows[earlier].look[light] = level }
+  carry(edit rows, at, light, false)
+}
+
+// Returns the summary's lines for the levels that it adds, after an edit to the cue `named`.
+fn record_needed_levels(edit rows: List<Row>, named: Int) -> Text {
   var text = ""
   for light in 0..3 {
     for at in 0..rows.size {
       row = rows[at]
       if row.is_own[light] or row.look[light] == look_before(rows, at)[light] { continue }
       rows[at].is_own[light] = true
-      purpose = if row.is_block { "keep the block's look" } else { "restore its look" }
+      purpose = if row.number <= named {
+        "since a trace stops at a block"
+      } else if row.is_block {
+        "to keep the block's look"
+      } else {
+        "to restore its look"
+      }
+
       added = "{channel_names[light]} @ {row.look[light]}"
-      text.add("  added {added} to cue {cue_names[row.number]}, to {purpose}\n")
+      text.add("  added {added} to cue {cue_names[row.number]}, {purpose}\n")
     }
   }
 
   text
 }
 
+fn nudge_text(nudge: Nudge) -> Text { "{if nudges[nudge] > 0 { "+" } else { "" }}{nudges[nudge]}" }
+
 // Returns the note's line in a file of edits.
 fn note_text(note: Note) -> Text {
   suffix = if note.is_cue_only { " cue-only" } else { "" }
   words = match note.step {
     :set(lights, level) => "set {lights.text} @ {percents[level]}{suffix}"
-    :nudge(lights, nudge) =>
-      "set {lights.text} @ {if nudges[nudge] > 0 { "+" } else { "" }}{nudges[nudge]}{suffix}"
+    :nudge(lights, nudge) => "set {lights.text} @ {nudge_text(nudge)}{suffix}"
+    :traced_set(lights, level) => "set {lights.text} @ {percents[level]} trace"
+    :traced_nudge(lights, nudge) => "set {lights.text} @ {nudge_text(nudge)} trace"
     :clear(lights) => "clear {lights.text}{suffix}"
     :insert(label) => "insert{label.suffix}"
     :delete => "delete{suffix}"
@@ -156,6 +180,21 @@ fn take_note(edit rows: List<Row>, note: Note) {
 
       if rows[start].look[light] != was { rows[start].is_own[light] = true }
       carry(edit rows, end - 1, light, note.is_cue_only)
+    }
+    :traced_set(lights, level) => for light in lights.members {
+      if rows[start].look[light] > 0 {
+        trace_back(edit rows, start, light, percents[level])
+      } else {
+        rows[start].look[light] = percents[level]
+        rows[start].is_own[light] = true
+        carry(edit rows, start, light, false)
+      }
+    }
+    :traced_nudge(lights, nudge) => for light in lights.members {
+      was = rows[start].look[light]
+      if was > 0 {
+        trace_back(edit rows, start, light, min(max(was + nudges[nudge], 0), 100))
+      }
     }
     :clear(lights) => for light in lights.members {
       for at in start..end {
@@ -283,7 +322,7 @@ test "the sheet, the revised list, the summary and a refusal match the model" (
     take_note(edit rows, note)
     count += 1
     edits.add(line)
-    applied.add("line {count}: {line}{record_needed_levels(edit rows)}")
+    applied.add("line {count}: {line}{record_needed_levels(edit rows, note.cue)}")
   }
 
   summary = "# {count} {if count == 1 { "edit" } else { "edits" }} applied\n{applied}"
