@@ -3,7 +3,7 @@ import server/scenarios { CommandResult, run_command }
 import ./main
 
 // In the two files, a semicolon stands for a line break.
-fn expect_run(list: Str, edits: Str, expected: CommandResult) {
+pub fn expect_run(list: Str, edits: Str, expected: CommandResult) {
   scenarios.run(
     main.main,
     autostart: false,
@@ -312,7 +312,7 @@ test "deleting a run adds only the levels that are needed once it's all gone" wi
   expect_run(list, edits, CommandResult { stdout })
 }
 
-fn mistake(message: Str) -> CommandResult {
+pub fn mistake(message: Str) -> CommandResult {
   CommandResult { exit_code: 1, stderr: "cuesheet: {message}\n" }
 }
 
