@@ -35,7 +35,7 @@ pub data Tracked { level: Level, source: Size }
 pub type Look = Map<Channel, Tracked>
 
 // Whether `source` is the last cue up to `at` that records the channel.
-spec fn is_source(cues: [Cue], at: Int, channel: Channel, source: Int) -> Bool {
+pub spec fn is_source(cues: [Cue], at: Int, channel: Channel, source: Int) -> Bool {
   0 <= source <= at < cues.size
     and cues[source].levels.has(channel)
     and every later in source + 1..=at { not cues[later].levels.has(channel) }

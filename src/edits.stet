@@ -1,6 +1,6 @@
 // The edits that a designer can make, and what each promises about the other cues.
 import ./cues { Channel, Channels, Cue, CueNumber, Level, in_order, level_in }
-import ./levels { Reach, Setting, applied, reaches }
+import ./levels { Reach, Setting, applied, reaches, reaches_back }
 
 pub type Action =
   | set(Channels, Setting, Reach)
@@ -37,6 +37,15 @@ pub spec fn is_protected(cue: Cue, request: Edit) -> Bool {
   }
 }
 
+// Whether the edit is a trace that may replace this cue's own level, if that's the channel's
+// source.
+pub spec fn may_replace(request: Edit, cue: Cue, channel: Channel) -> Bool {
+  request.action is :trace(named, _)
+    and named.has(channel)
+    and cue.number < request.first
+    and not cue.is_block
+}
+
 // Whether the cue at `at` in `before` is at `now` in `after`, with all that the edit has to leave.
 spec fn is_kept(before: [Cue], at: Int, after: [Cue], now: Int, request: Edit) -> Bool {
   0 <= at < before.size
@@ -47,8 +56,10 @@ spec fn is_kept(before: [Cue], at: Int, after: [Cue], now: Int, request: Edit) -
       level_in(after, now, channel) == level_in(before, at, channel)
     })
     and (names(request, before[at])
-      or (after[now].is_block == before[at].is_block
-        and every channel, level in before[at].levels { after[now].levels.get(channel) == level }))
+      or (after[now].is_block == before[at].is_block and every channel, level in before[at].levels {
+        after[now].levels.get(channel) == level
+          or (after[now].levels.has(channel) and may_replace(request, before[at], channel))
+      }))
 }
 
 // Where the cue at `at` in `before` should be in `after`, or none if the edit deletes it.
@@ -75,10 +86,57 @@ spec fn is_edited(before: [Cue], at: Int, now: Cue, request: Edit) -> Bool {
             none => not was.levels.has(channel) and not is_given
           }
         }
+        :trace(named, setting) if named.has(channel) => match now.levels.get(channel) {
+          some(recorded) => records_traced(before, at, at, channel, setting)
+            and recorded == applied(setting, level_in(before, at, channel))
+          none => not records_traced(before, at, at, channel, setting)
+        }
         :clear(named, _) if named.has(channel) => not now.levels.has(channel)
         else => now.levels.get(channel) == was.levels.get(channel)
       }
     }
+}
+
+// Whether a change that's traced from the cue at `at` has to start in the cue at `other`, since the
+// cue before that is a block that shows the same level.
+spec fn stops_at_block(
+  list: [Cue],
+  at: Int,
+  other: Int,
+  channel: Channel,
+  setting: Setting,
+) -> Bool {
+  shown = level_in(list, at, channel)
+  0 < other < list.size
+    and list[other - 1].is_block
+    and not list[other].levels.has(channel)
+    and reaches_back(list, at, other, channel)
+    and applied(setting, shown) != shown
+}
+
+// Whether the cue at `other`, which is no later than `at`, should record the channel once it's been
+// traced from there.
+spec fn records_traced(
+  list: [Cue],
+  at: Int,
+  other: Int,
+  channel: Channel,
+  setting: Setting,
+) -> Bool {
+  0 <= other < list.size
+    and (list[other].levels.has(channel)
+      or stops_at_block(list, at, other, channel, setting)
+      or (other == at and level_in(list, at, channel) == 0 and setting is :absolute(_)))
+}
+
+// The level that the cue at `other` should show, once the channel has been traced from `at`.
+spec fn shown_traced(list: [Cue], at: Int, other: Int, channel: Channel, setting: Setting) -> Int {
+  shown = level_in(list, other, channel)
+  if reaches_back(list, at, other, channel) or reaches(list, at, at, other, channel, :tracking) {
+    applied(setting, shown)
+  } else {
+    shown
+  }
 }
 
 // Whether the cue at `at` is as a new one should be.
@@ -108,6 +166,8 @@ spec fn level_after(
     :set(named, setting, reach)
       if named.has(channel) and reaches(list, first, last, other, channel, reach) =>
         applied(setting, shown)
+    :trace(named, setting) if named.has(channel) =>
+      shown_traced(list, last, other, channel, setting)
     :clear(named, reach)
       if named.has(channel) and reaches(list, first, last, other, channel, reach) => inherited
     :delete(reach) if reaches(list, first, last, other, channel, reach) => inherited
@@ -146,6 +206,15 @@ spec fn is_needed(hold: Hold, before: [Cue], at: Int, after: [Cue], now: Int) ->
     and hold.level != level_in(after, now - 1, hold.channel)
 }
 
+// Whether the hold is the level with which a trace from the cue at `at` had to start after a block.
+spec fn is_start(hold: Hold, before: [Cue], after: [Cue], at: Int, setting: Setting) -> Bool {
+  before.size == after.size and hold.purpose is :start_after_block and any i, cue in before {
+    hold.cue == cue.number
+      and stops_at_block(before, at, i, hold.channel, setting)
+      and after[i].levels.get(hold.channel) == hold.level
+  }
+}
+
 // Whether the holds have every level that the cue has gained.
 spec fn is_reported(was: Cue, now: Cue, holds: [Hold]) -> Bool {
   every channel: Channel {
@@ -155,9 +224,43 @@ spec fn is_reported(was: Cue, now: Cue, holds: [Hold]) -> Bool {
   }
 }
 
+// A channel only comes twice if its trace starts after one block and ends at another.
 spec fn has_rising_channels(holds: [Hold]) -> Bool {
   every later in 0..holds.size {
-    every earlier in 0..later { holds[earlier].channel < holds[later].channel }
+    every earlier in 0..later {
+      holds[earlier].channel < holds[later].channel
+        or (holds[earlier].channel == holds[later].channel
+          and holds[earlier].purpose is :start_after_block
+          and holds[later].purpose is :keep_block)
+    }
+  }
+}
+
+// Whether a trace from the cue at `at` has left alone the channels that it doesn't name, the cues
+// before each channel's source, the earlier cues where it's off, and every level that another cue
+// records, but for the source's.
+spec fn is_confined(before: [Cue], after: [Cue], at: Int, channels: [Channel]) -> Bool {
+  before.size == after.size and 0 <= at < before.size and every i in 0..before.size {
+    every channel: Channel {
+      is_same = after[i].levels.get(channel) == before[i].levels.get(channel)
+        and level_in(after, i, channel) == level_in(before, i, channel)
+
+      is_same
+        or (channels.has(channel)
+          and every source in i + 1..=at { not cues.is_source(before, at, channel, source) }
+          and (i >= at or level_in(before, at, channel) != 0)
+          and (not before[i].levels.has(channel) or cues.is_source(before, at, channel, i)))
+    }
+  }
+}
+
+// Whether no channel has been lit in any cue, or moved further than the offset.
+spec fn only_nudges(before: [Cue], after: [Cue], offset: Int) -> Bool {
+  every at in 0..after.size {
+    every channel: Channel {
+      (was, now) = (level_in(before, at, channel), level_in(after, at, channel))
+      (was != 0 or now == 0) and was + min(offset, 0) <= now <= was + max(offset, 0)
+    }
   }
 }
 
@@ -206,12 +309,28 @@ pub fn apply(edit list: List<Cue>, request: Edit) -> List<Hold> {
   }
 
   // In no cue does a relative change light a channel, or move one further than it was asked to.
-  claim if succeeds and request.action is :set(_, :relative(offset), _) {
+  claim if succeeds
+      and request.action is :set(_, :relative(offset), _) | :trace(_, :relative(offset)) {
+    only_nudges(old list, list, offset)
+  }
+
+  // From the named cue on, the show looks as it would after the same edit without a trace.
+  claim if succeeds and request.action is :trace(channels, setting) {
     every at in 0..list.size {
-      every channel: Channel {
-        (was, now) = (level_in(old list, at, channel), level_in(list, at, channel))
-        (was != 0 or now == 0) and was + min(offset, 0) <= now <= was + max(offset, 0)
+      if is_run(old list, at, at, request) {
+        every other in at..list.size {
+          every channel: Channel {
+            level_in(list, other, channel)
+              == level_after(old list, at, at, :set(channels, setting, :tracking), other, channel)
+          }
+        }
       }
+    }
+  }
+
+  claim if succeeds and request.action is :trace(channels, _) {
+    every at in 0..list.size {
+      if is_run(old list, at, at, request) { is_confined(old list, list, at, channels) }
     }
   }
 
@@ -250,7 +369,7 @@ pub fn apply(edit list: List<Cue>, request: Edit) -> List<Hold> {
   }
 
   // Each hold that's reported is a level that was added, to a later cue that has to keep its look
-  // and wouldn't without it.
+  // and wouldn't without it, or else to the cue where a block stopped a trace.
   claim if succeeds {
     every hold in result {
       any at, cue in old list {
@@ -259,6 +378,9 @@ pub fn apply(edit list: List<Cue>, request: Edit) -> List<Hold> {
           and moved(old list, at, list, request) is some(now)
           and is_needed(hold, old list, at, list, now)
       }
+        or (request.action is :trace(_, setting) and any at, cue in old list {
+          names(request, cue) and is_start(hold, old list, list, at, setting)
+        })
     }
   }
 
@@ -475,16 +597,73 @@ fn change(
 // Each channel has its own source, and tracing one leaves the others alone.
 fn trace_all(edit list: List<Cue>, at: Size, channels: Channels, setting: Setting) -> List<Hold> {
   require at < list.size
+  claim is_traced(old list, list, at, channels, setting)
+  claim are_traced_holds(result, old list, list, at, setting)
+  claim if setting is :relative(offset) { only_nudges(old list, list, offset) }
 
   var holds = List<Hold>()
-  for channel in channels { holds.append(trace_channel(edit list, at, channel, setting)) }
+  for done, channel in channels {
+    invariant is_traced(old list, list, at, channels[..done], setting)
+    invariant are_traced_holds(holds, old list, list, at, setting)
+    invariant every hold in holds {
+      every left in channels[done..] { hold.channel < left }
+    }
+
+    holds.append(trace_channel(edit list, at, channel, setting))
+  }
 
   holds
+}
+
+// Whether these channels have been traced from the cue at `at`, and the rest are as they were.
+spec fn is_traced(
+  before: [Cue],
+  after: [Cue],
+  at: Int,
+  channels: [Channel],
+  setting: Setting,
+) -> Bool {
+  levels.same_headings(before, after) and every i in 0..before.size {
+    every channel: Channel {
+      if channels.has(channel) {
+        level_in(after, i, channel) == shown_traced(before, at, i, channel, setting)
+          and if i <= at {
+            after[i].levels.has(channel) == records_traced(before, at, i, channel, setting)
+          } else {
+            after[i].levels.has(channel) or not before[i].levels.has(channel)
+          }
+      } else {
+        after[i].levels.get(channel) == before[i].levels.get(channel)
+          and level_in(after, i, channel) == level_in(before, i, channel)
+      }
+    }
+  }
+}
+
+// Whether these have every level that traces added to other cues, and each is needed.
+spec fn are_traced_holds(
+  holds: [Hold],
+  before: [Cue],
+  after: [Cue],
+  at: Int,
+  setting: Setting,
+) -> Bool {
+  before.size == after.size
+    and has_rising_channels(holds)
+    and every i in 0..before.size { i == at or is_reported(before[i], after[i], holds) }
+    and every hold in holds {
+      is_start(hold, before, after, at, setting)
+        or (hold.purpose is :keep_block
+          and any i in at + 1..before.size { is_needed(hold, before, i, after, i) })
+    }
 }
 
 // A trace is an ordinary change to the run from where it starts to the cue at `at`.
 fn trace_channel(edit list: List<Cue>, at: Size, channel: Channel, setting: Setting) -> List<Hold> {
   require at < list.size
+  claim is_traced(old list, list, at, [channel], setting)
+  claim are_traced_holds(result, old list, list, at, setting)
+  claim every hold in result { hold.channel == channel }
 
   first = levels.start_of_trace(list, at, channel, setting) else return []
   stops_short = not list[first].levels.has(channel) and levels.tracked_level(list, at, channel) != 0

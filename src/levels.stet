@@ -59,6 +59,15 @@ pub spec fn reaches(
   }
 }
 
+// Whether a traced change to the cue at `at` is meant to show in the cue at `other`, which is that
+// cue or an earlier one. A channel that's off isn't traced.
+pub spec fn reaches_back(list: [Cue], at: Int, other: Int, channel: Channel) -> Bool {
+  0 <= other <= at < list.size
+    and level_in(list, at, channel) != 0
+    and every later in other + 1..=at { not list[later].levels.has(channel) }
+    and every between in other..at { not list[between].is_block }
+}
+
 // Whether the lists differ in nothing but their recorded levels.
 pub spec fn same_headings(a: [Cue], b: [Cue]) -> Bool {
   a.size == b.size and every i in 0..a.size {
@@ -214,6 +223,17 @@ pub fn tracked_level(list: [Cue], at: Size, channel: Channel) -> Level {
 // has the level already.
 pub fn start_of_trace(list: [Cue], at: Size, channel: Channel, setting: Setting) -> Size? {
   require at < list.size
+  claim (result is none)
+    == (level_in(list, at, channel) != 0
+      and applied(setting, level_in(list, at, channel)) == level_in(list, at, channel))
+  claim if result is some(first) {
+    if level_in(list, at, channel) == 0 {
+      first == at
+    } else {
+      reaches_back(list, at, first, channel)
+        and (list[first].levels.has(channel) or (first > 0 and list[first - 1].is_block))
+    }
+  }
 
   shown = tracked_level(list, at, channel)
   if shown == 0 { return at }
@@ -227,6 +247,9 @@ pub fn start_of_trace(list: [Cue], at: Size, channel: Channel, setting: Setting)
 
   var first = at
   while first > 0 and not list[first].levels.has(channel) and not list[first - 1].is_block {
+    invariant reaches_back(list, at, first, channel)
+    invariant level_in(list, first, channel) == shown
+
     first -= 1
   }
 

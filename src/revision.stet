@@ -12,18 +12,23 @@ spec fn is_named(cue: Cue, entries: [Entry]) -> Bool {
   any entry in entries { edits.names(entry.request, cue) }
 }
 
-// Whether `now` is the same cue, with every level that was recorded in it.
-spec fn is_intact(was: Cue, now: Cue) -> Bool {
+// Whether `now` is the same cue, with every level that was recorded in it. A trace may have
+// replaced a level, but can't have removed it.
+spec fn is_intact(was: Cue, now: Cue, entries: [Entry]) -> Bool {
   now.number == was.number
     and now.label == was.label
     and now.is_block == was.is_block
-    and every channel, level in was.levels { now.levels.get(channel) == level }
+    and every channel, level in was.levels {
+      now.levels.get(channel) == level
+        or (now.levels.has(channel)
+          and any entry in entries { edits.may_replace(entry.request, was, channel) })
+    }
 }
 
 // Whether the cue at `at` in `before` is intact in `after`, and looks the same there.
 spec fn keeps_look(before: [Cue], at: Int, after: [Cue]) -> Bool {
   0 <= at < before.size and any now, cue in after {
-    is_intact(before[at], cue) and every channel: Channel {
+    is_intact(before[at], cue, []) and every channel: Channel {
       level_in(after, now, channel) == level_in(before, at, channel)
     }
   }
@@ -61,10 +66,10 @@ pub fn revise(take list: List<Cue>, entries: [Entry]) -> Revision {
   // The file is refused exactly when one of its edits is.
   claim fails == (edits.apply failed _)
 
-  // A cue that no edit names is still there, with all that was recorded in it.
+  // A cue that no edit names is still there, with all that was recorded in it and not traced to.
   claim if succeeds {
     every cue in old list {
-      is_named(cue, entries) or any now in result.list { is_intact(cue, now) }
+      is_named(cue, entries) or any now in result.list { is_intact(cue, now, entries) }
     }
   }
 
@@ -75,14 +80,16 @@ pub fn revise(take list: List<Cue>, entries: [Entry]) -> Revision {
     }
   }
 
-  // So does any other cue that no edit names, unless an ordinary edit comes before it in the show.
+  // So does any other cue that no edit names, unless an ordinary edit comes before it in the show,
+  // or there's a trace.
   claim if succeeds {
     every at, cue in old list {
       is_exposed = any entry in entries {
-        entry.request.last < cue.number
-          and entry.request.action is :set(_, _, :tracking)
-            | :clear(_, :tracking)
-            | :delete(:tracking)
+        entry.request.action is :trace(_, _)
+          or (entry.request.last < cue.number
+            and entry.request.action is :set(_, _, :tracking)
+              | :clear(_, :tracking)
+              | :delete(:tracking))
       }
 
       if not is_exposed and not is_named(cue, entries) { keeps_look(old list, at, result.list) }
@@ -92,7 +99,7 @@ pub fn revise(take list: List<Cue>, entries: [Entry]) -> Revision {
   var applied = List<Applied>()
   for entry in entries {
     invariant every cue in old list {
-      is_named(cue, entries) or any now in list { is_intact(cue, now) }
+      is_named(cue, entries) or any now in list { is_intact(cue, now, entries) }
     }
 
     invariant every at, cue in old list {
