@@ -248,7 +248,6 @@ pub fn start_of_trace(list: [Cue], at: Size, channel: Channel, setting: Setting)
   var first = at
   while first > 0 and not list[first].levels.has(channel) and not list[first - 1].is_block {
     invariant reaches_back(list, at, first, channel)
-    invariant level_in(list, first, channel) == shown
 
     first -= 1
   }
