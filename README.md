@@ -49,6 +49,7 @@ Each line is one edit, and they apply in order.
 |-|-|
 | `cue 2 set 5 @ 70` | Records a level for channel 5. |
 | `cue 2 set 5 @ +10` | Moves channel 5 up by 10 points. Write `+N` or `-N`, with N from 1 to 100. |
+| `cue 2 set 5 @ 70 trace` | Changes channel 5 in the cue where its level was set. |
 | `cue 2 clear 5` | Removes the cue's own level for channel 5, so that it inherits one. |
 | `cue 2 delete` | Clears all of the cue's levels, and removes it. |
 | `cue 2.5 insert: Lightning` | Adds a cue that looks like the one before it. The label is optional. |
@@ -78,6 +79,19 @@ list can't have relative levels. This makes a wash ten points brighter through o
 
 Careful: levels stop at 0 and at 100, so once a level has hit either, a relative change can't be
 undone by its opposite. `+10` and then `-10` take 95 to 90, and `-10` and then `+10` leave 5 off.
+
+End a `set` with `trace` to change each channel at its source, which is the cue in the sheet's
+"from" column as the list stands at that line. The new level replaces the one that's recorded there,
+the cues up to the one that you named go on inheriting it, and then it carries forward as usual. A
+channel that's off in the named cue isn't traced, and is treated as it would be without `trace`. A
+traced edit can't be cue-only or name a run. This brightens a wash from wherever it was last set:
+
+    cue 27 set 1-12 @ +10 trace
+
+Careful: an earlier block keeps its look, so a trace stops short if a block is the source, or comes
+between the source and the named cue. The cue after the last such block records the new level, and
+the summary says so, as in `added 1 @ 60 to cue 21, since a trace stops at a block`. To go further
+back, trace from the block itself, or unblock it first.
 
 These edits to the list above:
 
@@ -128,15 +142,22 @@ For each single edit, whether it names one cue or a run:
 - No cue in a run but the first gains a level of its own. In a relative change, the first only gains
   one for a channel that moves.
 - An ordinary `set`, `clear` or `delete` shows on from the last cue that it names, up to the next
-  block or that channel's next recorded level, and changes the look of nothing else.
-- An edit never changes the look of an earlier cue, or of a block that it doesn't name.
+  block or that channel's next recorded level. Without `trace`, it changes the look of nothing else.
+- A traced level shows back to the channel's source, or to the cue after a block that's in the way.
+  The named cue and all later ones look as they would without `trace`.
+- A traced edit changes no channel that it doesn't name, and no channel in a cue before its source.
+  If a channel is off in the named cue, it isn't changed in any earlier one.
+- An edit never changes the look of a block that it doesn't name, or without `trace`, of an earlier
+  cue.
 - A cue-only edit changes the look of no cue that it doesn't name. Inserting, blocking and
   unblocking change no look.
-- An edit never changes a label. In a cue that it doesn't name, it never changes or removes a
-  recorded level, or changes whether that cue is a block.
+- An edit never changes a label. In a cue that it doesn't name, it never removes a recorded level or
+  changes whether that cue is a block, and the only recorded level that it changes is a trace's
+  source.
 - A level is only added to a cue that isn't named if that's a later one that has to keep its look,
-  had no level of its own, and would look different without it once the whole line is done. The
-  summary is given just those levels, once each, by rising channel.
+  had no level of its own, and would look different without it once the whole line is done, or if
+  it's where a trace had to start after a block. The summary is given all those levels, once each,
+  by rising channel. The only other that it may be given is such a start in the named cue.
 - An edit is refused exactly when it inserts a cue that's there already, does anything else to a cue
   or an end of a run that's missing, or is a `clear` with nothing at all to remove.
 
@@ -145,8 +166,9 @@ For a whole file of edits:
 - The edits run once each and in order, each on the list that the one before it left. Once the file
   has been read, it's refused exactly when one of its edits is.
 - A cue that no edit names is still there at the end, with its label and all its recorded levels.
-- It also looks the same if it's a block, or if no ordinary `set`, `clear` or `delete` names an
-  earlier cue.
+  One of those can only differ if the cue isn't a block, and a later cue's trace names that channel.
+- It also looks the same if it's a block, or if nothing is traced and no ordinary `set`, `clear` or
+  `delete` names an earlier cue.
 
 For the command:
 
@@ -163,7 +185,9 @@ For the command:
 The rest is only tested:
 
 - Reading and writing the files, and so that the revised list gives the same sheet when it's read
-  again. That includes reading lists of channels, runs and relative levels, and refusing bad ones.
+  again. That includes reading lists of channels, runs, relative levels and `trace`, and refusing
+  bad ones.
+- That the summary mentions a block that stops a trace just before the named cue.
 - The text of the sheet, the summary and the messages, and working out "What changed" and which
   channels share a line there.
 - That the list does get saved, that a link to an input counts as that input, and that a crash
@@ -172,5 +196,5 @@ The rest is only tested:
 
 The main test compares all that the command prints and saves, and the edits that it refuses, with a
 plain model, on generated shows of up to six cues and three channels. A script checks the blocks and
-the revised list on a show of 2,000 cues and 1,000 channels, and another edits 10,000 channels
-through a run of nearly 200 cues.
+the revised list on a show of 2,000 cues and 1,000 channels, and two more edit and trace 10,000
+channels through nearly 200 cues.
