@@ -143,21 +143,21 @@ For each single edit, whether it names one cue or a run:
   one for a channel that moves.
 - An ordinary `set`, `clear` or `delete` shows on from the last cue that it names, up to the next
   block or that channel's next recorded level. Without `trace`, it changes the look of nothing else.
-- A traced level shows back to the channel's source, or to the cue after a block that's in the way.
-  The named cue and all later ones look as they would without `trace`.
+- A trace changes a lit channel from its source on, or if blocks are in the way, from the cue after
+  the last of them. The named cue and all later ones look as they would without `trace`.
 - A traced edit changes no channel that it doesn't name, and no channel in a cue before its source.
   If a channel is off in the named cue, it isn't changed in any earlier one.
-- An edit never changes the look of a block that it doesn't name, or without `trace`, of an earlier
-  cue.
+- An edit never changes the look of a block that it doesn't name. Only a trace changes the look of
+  an earlier cue.
 - A cue-only edit changes the look of no cue that it doesn't name. Inserting, blocking and
   unblocking change no look.
 - An edit never changes a label. In a cue that it doesn't name, it never removes a recorded level or
   changes whether that cue is a block, and the only recorded level that it changes is a trace's
   source.
-- A level is only added to a cue that isn't named if that's a later one that has to keep its look,
-  had no level of its own, and would look different without it once the whole line is done, or if
-  it's where a trace had to start after a block. The summary is given all those levels, once each,
-  by rising channel. The only other that it may be given is such a start in the named cue.
+- A cue that isn't named only gains a level for one of two reasons. Either it's a later cue that has
+  to keep its look, and wouldn't without that level, or a trace had to start there after a block.
+- Every level that such a cue gains is passed to the summary once, in order of channel. The summary
+  is told of no level that wasn't added.
 - An edit is refused exactly when it inserts a cue that's there already, does anything else to a cue
   or an end of a run that's missing, or is a `clear` with nothing at all to remove.
 
@@ -165,10 +165,11 @@ For a whole file of edits:
 
 - The edits run once each and in order, each on the list that the one before it left. Once the file
   has been read, it's refused exactly when one of its edits is.
-- A cue that no edit names is still there at the end, with its label and all its recorded levels.
-  One of those can only differ if the cue isn't a block, and a later cue's trace names that channel.
-- It also looks the same if it's a block, or if nothing is traced and no ordinary `set`, `clear` or
-  `delete` names an earlier cue.
+- A cue that no edit names is still there at the end, with its label, and still records every
+  channel that it did. Only a trace of a channel from a later cue can change the level recorded.
+- A block that no edit names keeps its look and its recorded levels.
+- So does any other cue that no edit names, if nothing is traced and every `set`, `clear` or
+  `delete` of an earlier cue is cue-only.
 
 For the command:
 
@@ -179,8 +180,9 @@ For the command:
 - The only file that's written is the one that `--out` names. That it's neither input is checked on
   every run, before the inputs are read, and it's proved that the check can't be skipped.
 - Without `--force`, the list is only saved in a way that can't replace a file, or after a check
-  has found no ordinary file there. Telling a stream such as `/dev/stdout` from an ordinary file is
-  only tested.
+  has found no ordinary file there. A file that arrives just after that check can be replaced, as
+  when `--out` is a link to a file that isn't there yet. Telling a stream such as `/dev/stdout` from
+  an ordinary file is only tested.
 
 The rest is only tested:
 
@@ -190,8 +192,8 @@ The rest is only tested:
 - That the summary mentions a block that stops a trace just before the named cue.
 - The text of the sheet, the summary and the messages, and working out "What changed" and which
   channels share a line there.
-- That the list does get saved, that a link to an input counts as that input, and that a crash
-  leaves either the old output file or the new.
+- That the file does get saved and holds the revised list, that a link to an input counts as that
+  input, and that a crash leaves either the old output file or the new.
 - What happens when two runs save to the same file at once.
 
 The main test compares all that the command prints and saves, and the edits that it refuses, with a
