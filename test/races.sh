@@ -1,0 +1,17 @@
+#!/bin/sh
+# Changes the folder while the built program, $PROGRAM, is waiting for its edits.
+set -eu
+
+printf '# my notes\ncue 1\n1 @ 50\n' > original
+cp original show
+mkfifo edits
+
+# --out becomes a link to the cue list.
+timeout 60 "$PROGRAM" show edits --out new --force > out 2> err &
+{ ln -s show new; echo 'cue 1 set 1 @ 70'; } > edits
+code=0
+wait $! || code=$?
+diff original show
+test "$code" = 2
+test ! -s out
+grep -q 'would overwrite an input' err
