@@ -43,11 +43,18 @@ spec fn is_final(list: [Cue], options: Options) -> Bool {
   }
 }
 
+spec fn is_no_input(path: Path, options: Options) -> Bool {
+  io.is_same_file(path, options.cues.path()) returned false
+    and if options.edits is some(file) { io.is_same_file(path, file.path()) returned false }
+}
+
+// Reading and editing may take any time, so the check has to come after both.
 spec fn is_output(path: Path, options: Options) -> Bool {
   options.out is some(out)
     and path == out.path()
-    and io.is_same_file(path, options.cues.path()) returned false
-    and if options.edits is some(file) { io.is_same_file(path, file.path()) returned false }
+    and is_no_input(path, options)
+    and after cue_file.parse returned _ { is_no_input(path, options) }
+    and after revision.revise returned _ { is_no_input(path, options) }
 }
 
 // An ordinary file counts even if it's reached by a link, but not if it's behind a stream.

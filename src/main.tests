@@ -1,5 +1,6 @@
 // These tests run the real main on a simulated machine.
 import file_details
+import io
 import sim
 import server/scenarios {
   CommandResult, check_all_or_nothing, check_concurrent, main_host, read_file, run_command,
@@ -338,5 +339,96 @@ test "a file that another program makes during the run is kept" with scenarios {
       expect result.exit_code == 0
       expect read_file("new") == revised
     }
+  })
+}
+
+// The ways in which `out` can come to lead to an input.
+table Detour    | out: Str {
+  link          | "new"
+  hard_link     | "new"
+  linked_folder | "folder/input"
+  link_to_copy  | "new"  // An editor has saved the input again, as a new file with the same name.
+  link_to_moved | "new"
+  moved         | "new"
+}
+
+// Returns where the input is afterward.
+fn make_detour(detour: Detour) -> Text {
+  main_host().run_function(() => match detour {
+    :link => file_details.make_symlink("input", "new")
+    :hard_link => file_details.make_hard_link("input", "new")
+    :linked_folder => {
+      io.rename("folder", "old_folder")
+      file_details.make_symlink(".", "folder")
+    }
+    :link_to_copy => {
+      io.save("input", io.read("input"))
+      file_details.make_symlink("input", "new")
+    }
+    :link_to_moved => {
+      io.rename("input", "moved")
+      file_details.make_symlink("moved", "new")
+    }
+    :moved => io.rename("input", "new")
+  })
+
+  match detour {
+    :link_to_moved => "moved"
+    :moved => "new"
+    else => "input"
+  }
+}
+
+// A save first writes a hidden draft, and then renames it.
+fn has_begun_saving() -> Bool {
+  var has_draft = false
+  main_host().edit_disk(disk => {
+    has_draft = disk.files.any((name, _) => name.split('/').any(part => part.starts_with(".")))
+  })
+
+  has_draft
+}
+
+table Input | operands: Str | text: Str {
+  only_list | "input"       | show
+  cue_list  | "input notes" | show
+  edits     | "show input"  | notes
+}
+
+test "an input is kept, however and whenever --out comes to lead to it" with scenarios {
+  set_time_limit(120s)
+  last_operation = 40
+  operation = each(1..=last_operation)
+  (detour, input, force) = (each(Detour.all), each(Input.all), each("", " --force"))
+  with_tool(() => {
+    write_file("input", input.text)
+    main_host().run_function(() => io.make_folders("folder"))
+    (result, change) = sim.pause_at_file_operation(
+      operation,
+      1m,
+      () => run_command("{input.operands} --out {detour.out}{force}"),
+      _ => if read_file(detour.out) is none {
+        some((has_begun_saving(), make_detour(detour)))
+      } else {
+        none
+      },
+    )
+
+    if operation == last_operation { expect change is none }  // So none was left out.
+
+    some(some((is_saving, place))) = change else {
+      expect result.exit_code == 0 and read_file("input") == input.text
+      return
+    }
+
+    // No check can see a file that's moved to the name just as the draft is.
+    if is_saving and detour is :moved and force != "" { return }
+
+    expect read_file(place) == input.text
+    if is_saving { return }
+
+    // If the input was moved before it was read, it's missing.
+    missing = CommandResult { exit_code: 2, stderr: "cuesheet: input: no such file or folder\n" }
+    expect result == input_refusal or (place != "input" and result == missing)
   })
 }
