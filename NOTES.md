@@ -21,7 +21,8 @@
 7. A file that was there before the run is never overwritten, unless I name it with `--out` and also
    give `--force`.
 8. The files that a run reads are never overwritten, and a mistake in either writes nothing, even
-   with `--force`.
+   with `--force`, and even if `--out` comes to lead to one during the run. README.md gives the limit
+   on a change in the last instant.
 9. A relative change moves each named channel in each named cue just once, however many cues it's
    inherited through, and never lights a channel that was off there.
 10. No cue in a run but the first gains a level of its own, so my tracking survives.
@@ -59,7 +60,10 @@
 - With `--out`, the list is saved before anything is printed, so `| head` doesn't lose it.
 - With `--out` and no edits, the list is saved in its tidy form.
 - An `--out` that names an input is reported first, then a mistake in either file, and only then an
-  output file that's there already.
+  output file that's there already. If `--out` only comes to lead to an input during the run, a
+  mistake is reported before that.
+- An input is the file that was read, even if it's renamed during the run, and also any file that
+  has taken its name.
 - `/dev/stdout`, `/dev/stderr`, `/dev/fd/N` and a link straight to one need no `--force`, even if
   the shell has sent them to a file. But `--out f > f` does, since the shell has made `f` by then.
 - Without `--force`, a file that takes a new name during the run is kept, and the run is refused.

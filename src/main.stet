@@ -98,22 +98,23 @@ fn run(options: Options) {
   claim before sheet.write(list, _) { is_final(list, options) }
   claim before cue_file.write(list) { is_final(list, options) }
 
-  if options.out is some(out) and is_input(out.path(), options) { fail Failure.out_is_input }
+  var opened = List<io.File>()
+  if options.out is some(out) { refuse_input(out.path(), options, opened) }
 
-  original = cue_file.parse(io.read_text(options.cues.path())) catch Mistake(mistake) {
+  original = cue_file.parse(read_input(options.cues, edit opened)) catch Mistake(mistake) {
     fail Failure.bad_file("{options.cues}", mistake)
   }
 
   var revised = Revision { list: original, applied: [] }
   if options.edits is some(file) {
-    text = io.read_text(file.path())
+    text = read_input(file, edit opened)
     revised = revision.revise(original, edit_file.parse(text)) catch Mistake(mistake) {
       fail Failure.bad_file("{file}", mistake)
     }
   }
 
   // This comes before the printing, since a reader such as `head` can end the program.
-  if options.out is some(out) { save(out, cue_file.write(revised.list), options.force) }
+  if options.out is some(out) { save(out, cue_file.write(revised.list), options, opened) }
 
   io.with_stdout(add => {
     sheet.write(revised.list, add)
@@ -125,8 +126,17 @@ fn run(options: Options) {
   })
 }
 
-fn save(out: cli.File, text: Str, force: Bool) {
-  if not force and not io.exists(out.path()) {
+// An ordinary file is kept open, so that it's still known if it loses its name. Were it closed and
+// removed, a new file could be given its identity.
+fn read_input(file: cli.File, edit opened: List<io.File>) -> Text {
+  if io.stat(file.path())?.kind == :file { opened.push(io.open(file.path())) }
+  io.read_text(file.path())
+}
+
+fn save(out: cli.File, text: Str, options: Options, opened: [io.File]) {
+  refuse_input(out.path(), options, opened)
+
+  if not options.force and not io.exists(out.path()) {
     // Another program may still take the name first.
     io.save_new(out.path(), text) catch io.Error { reason: :exists, .. } {
       fail Failure.out_exists("{out}")
@@ -135,14 +145,22 @@ fn save(out: cli.File, text: Str, force: Bool) {
     return
   }
 
-  if not force and is_ordinary_file(out) { fail Failure.out_exists("{out}") }
+  if not options.force and is_ordinary_file(out) { fail Failure.out_exists("{out}") }
 
-  io.save_or_print(out.path(), add => add(text))
+  io.save_or_print(out.path(), add => {
+    // By now the save has followed any links, so one that's made later can't redirect it.
+    refuse_input(out.path(), options, opened)
+    add(text)
+  })
 }
 
-fn is_input(out: Path, options: Options) -> Bool {
-  io.is_same_file(out, options.cues.path())
+// An input is a file that has been read, or whichever one has an input's name now.
+fn refuse_input(out: Path, options: Options, opened: [io.File]) {
+  is_input = io.is_same_file(out, options.cues.path())
     or (options.edits is some(edits) and io.is_same_file(out, edits.path()))
+    or (io.stat(out) is some(stat) and opened.any(file => file.stat().is_same_file(stat)))
+
+  if is_input { fail Failure.out_is_input }
 }
 
 fn is_ordinary_file(out: cli.File) -> Bool {

@@ -379,20 +379,21 @@ fn make_detour(detour: Detour) -> Text {
   }
 }
 
-// A save first writes a hidden draft, and then renames it.
-fn has_begun_saving() -> Bool {
-  var has_draft = false
-  main_host().edit_disk(disk => {
-    has_draft = disk.files.any((name, _) => name.split('/').any(part => part.starts_with(".")))
-  })
-
-  has_draft
+table Input | operands: Str | last_file: Str | text: Str {
+  only_list | "input"       | "input"        | show
+  cue_list  | "input notes" | "notes"        | show
+  edits     | "show input"  | "input"        | notes
 }
 
-table Input | operands: Str | text: Str {
-  only_list | "input"       | show
-  cue_list  | "input notes" | show
-  edits     | "show input"  | notes
+// Whether this file operation comes before the edits have been applied. A mistake in the last file
+// ends a run just there.
+fn is_before_saving(operation: Int, command: Str, last_file: Str) -> Bool {
+  text = read_file(last_file) else panic("it's an input")
+  write_file(last_file, "{text}cue 1 clear 7\n")
+  (result, paused) = sim.pause_at_file_operation(operation, 1m, () => run_command(command), _ => 0)
+  expect result.exit_code == 1
+  write_file(last_file, text)
+  paused is not none
 }
 
 test "an input is kept, however and whenever --out comes to lead to it" with scenarios {
@@ -403,29 +404,27 @@ test "an input is kept, however and whenever --out comes to lead to it" with sce
   with_tool(() => {
     write_file("input", input.text)
     main_host().run_function(() => io.make_folders("folder"))
+    command = "{input.operands} --out {detour.out}{force}"
+    is_early = is_before_saving(operation, command, input.last_file)
     (result, change) = sim.pause_at_file_operation(
       operation,
       1m,
-      () => run_command("{input.operands} --out {detour.out}{force}"),
-      _ => if read_file(detour.out) is none {
-        some((has_begun_saving(), make_detour(detour)))
-      } else {
-        none
-      },
+      () => run_command(command),
+      _ => if read_file(detour.out) is none { some(make_detour(detour)) } else { none },
     )
 
     if operation == last_operation { expect change is none }  // So none was left out.
 
-    some(some((is_saving, place))) = change else {
+    some(some(place)) = change else {
       expect result.exit_code == 0 and read_file("input") == input.text
       return
     }
 
-    // No check can see a file that's moved to the name just as the draft is.
-    if is_saving and detour is :moved and force != "" { return }
+    // No check can see a file that's moved to the name in the last instant.
+    if not is_early and detour is :moved and force != "" and result.exit_code == 0 { return }
 
     expect read_file(place) == input.text
-    if is_saving { return }
+    if not is_early { return }
 
     // If the input was moved before it was read, it's missing.
     missing = CommandResult { exit_code: 2, stderr: "cuesheet: input: no such file or folder\n" }
