@@ -57,11 +57,10 @@ spec fn is_output(path: Path, options: Options) -> Bool {
     and after revision.revise returned _ { is_no_input(path, options) }
 }
 
-// An ordinary file counts even if it's reached by a link, but not if it's behind a stream.
-spec fn is_clear_of_files(out: cli.File) -> Bool {
-  last io.stat(path) returned found
-    and path == out.path()
-    and if found is some(stat) and stat.kind is :file { is_stream(out) returned true }
+// Finding nothing there won't do, since another run may be about to save.
+spec fn is_no_place_for_a_file(out: cli.File) -> Bool {
+  is_stream(out) returned true
+    or (last io.stat(path) returned some(stat) and path == out.path() and stat.kind is not :file)
 }
 
 fn run(options: Options) {
@@ -71,9 +70,9 @@ fn run(options: Options) {
   claim before io.save_or_print(target, _) { target is some(path) and is_output(path, options) }
   claim before io.save_new(path, _, _) { is_output(path, options) }
 
-  // Without --force, a save that could replace a file has looked first, and found none.
+  // Without --force, a save that could replace a file only goes to a stream, a pipe or the like.
   claim before io.save_or_print(_, _) {
-    options.force or (options.out is some(out) and is_clear_of_files(out))
+    options.force or (options.out is some(out) and is_no_place_for_a_file(out))
   }
 
   // Nothing is saved or printed until both files are accepted.

@@ -297,7 +297,11 @@ test "whatever fails, the saved list is the old one or the new one" with scenari
 }
 
 test "whatever fails, a new list is saved whole or not at all" with scenarios {
-  with_tool(() => check_all_or_nothing("show notes --out new", reads: ["new"]))
+  out = each("new", "to_new")
+  with_tool(() => {
+    make_links_to_new()
+    check_all_or_nothing("show notes --out {out}", reads: ["new"])
+  })
 }
 
 test "two runs at once act as if one ran after the other" with scenarios {
@@ -305,24 +309,45 @@ test "two runs at once act as if one ran after the other" with scenarios {
   with_tool(() => check_concurrent("show notes --out old --force", other))
 }
 
-test "of two runs at once that save to one new name, only one does" with scenarios {
-  with_tool(() => check_concurrent("show notes --out new", "show --out new"))
+// Once the links have been made, each of these leads to `new`, which isn't there yet.
+const new_names: List<Text> = ["new", "to_new", "to_to_new", "folder/up_to_new", "here/to_new"]
+
+fn make_links_to_new() {
+  main_host().run_function(() => {
+    io.make_folders("folder")
+    file_details.make_symlink("new", "to_new")
+    file_details.make_symlink("to_new", "to_to_new")
+    file_details.make_symlink("../new", "folder/up_to_new")
+    file_details.make_symlink(".", "here")
+  })
+}
+
+test "of two runs at once that save to one new file, only one does" with scenarios {
+  (first, second) = (each(new_names), each(new_names))
+  with_tool(() => {
+    make_links_to_new()
+    check_concurrent("show notes --out {first}", "show --out {second}")
+  })
 }
 
 test "a run with --force gives way while another is saving to a new name" with scenarios {
+  (first, second) = (each(new_names), each("new", "to_new"))
   with_tool(() => {
-    check_concurrent("show notes --out new", "show --out new --force", busy: ["busy"])
+    make_links_to_new()
+    check_concurrent("show notes --out {first}", "show --out {second} --force", busy: ["busy"])
   })
 }
 
 test "a file that another program makes during the run is kept" with scenarios {
-  last_operation = 30
+  last_operation = 40
   operation = each(1..=last_operation)
+  out = each(new_names)
   with_tool(() => {
+    make_links_to_new()
     (result, was_free) = sim.pause_at_file_operation(
       operation,
       1m,
-      () => run_command("show notes --out new"),
+      () => run_command("show notes --out {out}"),
       _ => {
         is_free = read_file("new") is none
         if is_free { write_file("new", "mine") }
@@ -333,7 +358,7 @@ test "a file that another program makes during the run is kept" with scenarios {
     if operation == last_operation { expect was_free is none }  // So none was left out.
 
     if was_free == true {
-      expect result == refusal("new")
+      expect result == refusal(out)
       expect read_file("new") == "mine"
     } else {
       expect result.exit_code == 0
