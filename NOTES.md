@@ -19,7 +19,7 @@
    that a traced edit replaces the level at a channel's source.
 6. The revised list, when it's read again, gives the sheet that I was shown.
 7. A file that was there before the run is never overwritten, unless I name it with `--out` and also
-   give `--force`.
+   give `--force`. Without `--force`, nor is a list that another run has saved, even through a link.
 8. The files that a run reads are never overwritten, and a mistake in either writes nothing, even
    with `--force`, and even if `--out` comes to lead to one during the run. README.md gives the limit
    on a change in the last instant.
@@ -67,5 +67,5 @@
 - `/dev/stdout`, `/dev/stderr`, `/dev/fd/N` and a link straight to one need no `--force`, even if
   the shell has sent them to a file. But `--out f > f` does, since the shell has made `f` by then.
 - Without `--force`, a file that takes a new name during the run is kept, and the run is refused.
-  Through a link that led to no file, one that arrives during the save itself is replaced.
+  That's so through a link too.
 - A run with `--force` may exit with 2 and "it's busy" while another is saving to the same new name.

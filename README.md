@@ -13,13 +13,15 @@ It prints the sheet. Given edits, it then prints their summary, and then the rev
 
 If that file is there already, even if it's empty or is reached by a link, the run is refused. Add
 `--force` to replace it. Even then, `--out` can't name either input. A pipe, `/dev/null` and
-`/dev/stdout` need no `--force`.
+`/dev/stdout` need no `--force`. Nor does a link to a file that isn't there yet, which stays a link.
+If several runs save to one new file at once without `--force`, just one does, even through a link.
 
 The run is also refused if `--out` comes to lead to an input while it's under way, as by a new link
 or a rename. That's checked once the edits have been applied, and again as the list is written.
 
 Careful: a change in the last instant of saving can't be seen. With `--force`, an input that's moved
-into the output's place just then is replaced.
+into the output's place just then is replaced. Even without it, so is a file that takes the place of
+a pipe or a device just then.
 
 The exit code is 1 for a mistake in a file, which is reported with its line. It's 2 for a wrong
 command line, such as `--force` without `--out`, for an `--out` that's refused, and for a file that
@@ -183,14 +185,13 @@ For the command:
 - The edits that are applied are the ones read from your file of edits, and they start from the list
   that was read from your cue list.
 - The sheet, the summary and the revised list are all made from the list that the edits left.
-- The only file that's written is the one that `--out` names. That it's neither input is checked on
-  every run, and it's proved that the check can't be skipped, and comes after the inputs have been
-  read and the edits applied. Knowing an input that has been renamed is only tested, and so is the
-  further check as the list is written.
+- The only file that's written is the one that `--out` names or links to. That it's neither input is
+  checked on every run. It's proved that the check can't be skipped, and comes after the inputs have
+  been read and the edits applied. Knowing an input that has been renamed is only tested, and so is
+  the further check as the list is written.
 - Without `--force`, the list is only saved in a way that can't replace a file, or after a check
-  has found no ordinary file there. A file that arrives just after that check can be replaced, as
-  when `--out` is a link to a file that isn't there yet. Telling a stream such as `/dev/stdout` from
-  an ordinary file is only tested.
+  has found a stream, a pipe or something else that's no ordinary file. Finding nothing there isn't
+  enough. Telling a stream such as `/dev/stdout` from an ordinary file is only tested.
 
 The rest is only tested:
 

@@ -68,7 +68,11 @@ fn run(options: Options) {
 
   // The only file that's written is the one that --out names, and it was found to be neither input.
   claim before io.save_or_print(target, _) { target is some(path) and is_output(path, options) }
-  claim before io.save_new(path, _, _) { is_output(path, options) }
+  claim before io.save_new(target, _, _) {
+    last file_details.resolve_link(path) returned resolved
+      and target == resolved
+      and is_output(path, options)
+  }
 
   // Without --force, a save that could replace a file only goes to a stream, a pipe or the like.
   claim before io.save_or_print(_, _) {
@@ -135,22 +139,24 @@ fn read_input(file: cli.File, edit opened: List<io.File>) -> Text {
 fn save(out: cli.File, text: Str, options: Options, opened: [io.File]) {
   refuse_input(out.path(), options, opened)
 
-  if not options.force and not io.exists(out.path()) {
-    // Another program may still take the name first.
-    io.save_new(out.path(), text) catch io.Error { reason: :exists, .. } {
-      fail Failure.out_exists("{out}")
-    }
-
-    return
+  if not options.force and not is_stream(out) {
+    stat = io.stat(out.path()) else return save_new(out, text)
+    if stat.kind is :file { fail Failure.out_exists("{out}") }
   }
-
-  if not options.force and is_ordinary_file(out) { fail Failure.out_exists("{out}") }
 
   io.save_or_print(out.path(), add => {
     // By now the save has followed any links, so one that's made later can't redirect it.
     refuse_input(out.path(), options, opened)
     add(text)
   })
+}
+
+// Another program may still take the name first. A link counts as taken, so this saves to the name
+// that it leads to.
+fn save_new(out: cli.File, text: Str) {
+  io.save_new(file_details.resolve_link(out.path()), text) catch io.Error { reason: :exists, .. } {
+    fail Failure.out_exists("{out}")
+  }
 }
 
 // An input is a file that has been read, or whichever one has an input's name now.
@@ -160,10 +166,6 @@ fn refuse_input(out: Path, options: Options, opened: [io.File]) {
     or (io.stat(out) is some(stat) and opened.any(file => file.stat().is_same_file(stat)))
 
   if is_input { fail Failure.out_is_input }
-}
-
-fn is_ordinary_file(out: cli.File) -> Bool {
-  io.stat(out.path()) is some(stat) and stat.kind is :file and not is_stream(out)
 }
 
 // /dev/stdout and its like look like ordinary files once the shell has sent them to one. But a save
