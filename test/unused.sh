@@ -27,5 +27,12 @@ compare() {
 }
 
 failed=0
-compare 'cue 1000 set ALL @ +1'
+for cues in 1 1000 2000 900-910; do
+  compare "cue $cues set ALL @ +1"
+  compare "cue $cues set ALL @ -1 cue-only"
+done
+
+compare 'cue 1000 set ALL @ +1 trace'
+compare 'cue 2000 set ALL @ -1 trace'
+compare 'cue 1000 set 1 @ 40\ncue 1000 clear ALL'
 exit $failed
