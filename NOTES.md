@@ -35,6 +35,8 @@
 - The sheet lists the channels that some cue of the revised list records, in ascending order.
 - An edit that changes no level adds no restoring level. Nor does a run that leaves its last cue's
   level as it was.
+- A relative change or a `clear` spends next to no time on a channel that the show has never used,
+  so `1-10000` can stand for everything.
 - A relative change that moves nothing is accepted, and counts as an edit.
 - A traced edit that leaves a lit channel's level as it was records nothing, even after a block.
 - A block that a traced edit names doesn't stop that trace, and goes on inheriting the level.

@@ -208,4 +208,5 @@ The rest is only tested:
 The main test compares all that the command prints and saves, and the edits that it refuses, with a
 plain model, on generated shows of up to six cues and three channels. A script checks the blocks and
 the revised list on a show of 2,000 cues and 1,000 channels, and two more edit and trace 10,000
-channels through nearly 200 cues.
+channels through nearly 200 cues. Another checks that relative edits and `clear` take at most five
+times as long with `1-10000` as with just the show's 512 channels.

@@ -62,6 +62,13 @@ pub fn play(edit look: Look, cues: [Cue], at: Size) {
   for channel, level in cues[at].levels { look[channel] = Tracked { level, source: at } }
 }
 
+// Whether the set has every channel that some cue records. It may have others too.
+pub spec fn covers(used: Set<Channel>, cues: [Cue]) -> Bool {
+  every cue in cues {
+    every channel, _ in cue.levels { used.has(channel) }
+  }
+}
+
 // Returns every channel that some cue records, in ascending order.
 pub fn channels(cues: [Cue]) -> List<Channel> {
   claim every cue in cues {

@@ -1,5 +1,5 @@
 // The edits that a designer can make, and what each promises about the other cues.
-import ./cues { Channel, Channels, Cue, CueNumber, Level, in_order, level_in }
+import ./cues { Channel, Channels, Cue, CueNumber, Level, covers, in_order, level_in }
 import ./levels { Reach, Setting, applied, reaches, reaches_back }
 
 pub type Action =
@@ -279,9 +279,10 @@ spec fn is_allowed(list: [Cue], request: Edit) -> Bool {
   }
 }
 
-pub fn apply(edit list: List<Cue>, request: Edit) -> List<Hold> {
-  proved require in_order(list)
-  claim in_order(list)
+// `used` has every channel that the list records, so an edit needn't search the cues for any other.
+pub fn apply(edit list: List<Cue>, request: Edit, edit used: Set<Channel>) -> List<Hold> {
+  proved require in_order(list), covers(used, list)
+  claim in_order(list) and covers(used, list)
   claim succeeds == is_allowed(old list, request)
   claim if fails { identical(list, old list) }
   claim if succeeds {
@@ -395,19 +396,24 @@ pub fn apply(edit list: List<Cue>, request: Edit) -> List<Hold> {
 
   claim if succeeds { has_rising_channels(result) }
 
+  // Only an absolute level can bring a channel into use.
+  if request.action is :set(named, :absolute(_), _) | :trace(named, :absolute(_)) {
+    used.extend(named)
+  }
+
   match request.action {
     :set(channels, setting, reach) => {
       (first, last) = find_run(list, request)
-      change_all(edit list, first, last, channels, setting, reach)
+      change_all(edit list, first, last, channels, setting, reach, used)
     }
     :trace(channels, setting) => {
       at = find(list, request.first)
-      trace_all(edit list, at, channels, setting)
+      trace_all(edit list, at, channels, setting, used)
     }
     :clear(channels, reach) => {
       (first, last) = find_run(list, request)
       if not records_any(list, first, last, channels) { fail Refusal.not_recorded(channels) }
-      change_all(edit list, first, last, channels, none, reach)
+      change_all(edit list, first, last, channels, none, reach, used)
     }
     :insert(label) => {
       at = list.find_where(cue => cue.number >= request.first) else list.size
@@ -417,7 +423,7 @@ pub fn apply(edit list: List<Cue>, request: Edit) -> List<Hold> {
     }
     :delete(reach) => {
       (first, last) = find_run(list, request)
-      delete(edit list, first, last, reach)
+      delete(edit list, first, last, reach, used)
     }
     :block | :unblock => {
       at = find(list, request.first)
@@ -460,11 +466,19 @@ fn insert(edit list: List<Cue>, at: Size, number: CueNumber, label: Str) {
 
 // Clearing the run's levels protects the later cues as any other edit would. The empty cues can
 // then go without changing any look.
-fn delete(edit list: List<Cue>, first: Size, last: Size, reach: Reach) -> List<Hold> {
+fn delete(
+  edit list: List<Cue>,
+  first: Size,
+  last: Size,
+  reach: Reach,
+  used: Set<Channel>,
+) -> List<Hold> {
   require first <= last < list.size
+  proved require covers(used, list)
 
   // allow(slow-guard): checking that the channels rise costs less than sorting them did.
-  holds = change_all(edit list, first, last, cues.channels(list[first..last + 1]), none, reach)
+  holds =
+    change_all(edit list, first, last, cues.channels(list[first..last + 1]), none, reach, used)
   remove_empty(edit list, first, last)
   holds
 }
@@ -477,14 +491,22 @@ fn change_all(
   channels: Channels,
   setting: Setting?,
   reach: Reach,
+  used: Set<Channel>,
 ) -> List<Hold> {
   require first <= last < list.size
+  proved require covers(used, list)
+  proved require if setting is some(:absolute(_)) {
+    every channel in channels { used.has(channel) }
+  }
+
+  claim covers(used, list)
   claim only_edits(old list, list, first, last, reach)
   claim is_changed(old list, list, first, last, channels, setting, reach)
   claim are_holds(result, old list, list, first, last, reach)
 
   var holds = List<Hold>()
   for done, channel in channels {
+    invariant covers(used, list)
     invariant only_edits(old list, list, first, last, reach)
     invariant is_changed(old list, list, first, last, channels[..done], setting, reach)
     invariant are_holds(holds, old list, list, first, last, reach)
@@ -492,7 +514,9 @@ fn change_all(
       every left in channels[done..] { hold.channel < left }
     }
 
-    holds.append(change(edit list, first, last, channel, setting, reach))
+    if used.has(channel) {
+      holds.append(change(edit list, first, last, channel, setting, reach))
+    }
   }
 
   holds
@@ -595,21 +619,34 @@ fn change(
 }
 
 // Each channel has its own source, and tracing one leaves the others alone.
-fn trace_all(edit list: List<Cue>, at: Size, channels: Channels, setting: Setting) -> List<Hold> {
+fn trace_all(
+  edit list: List<Cue>,
+  at: Size,
+  channels: Channels,
+  setting: Setting,
+  used: Set<Channel>,
+) -> List<Hold> {
   require at < list.size
+  proved require covers(used, list)
+  proved require if setting is :absolute(_) {
+    every channel in channels { used.has(channel) }
+  }
+
+  claim covers(used, list)
   claim is_traced(old list, list, at, channels, setting)
   claim are_traced_holds(result, old list, list, at, setting)
   claim if setting is :relative(offset) { only_nudges(old list, list, offset) }
 
   var holds = List<Hold>()
   for done, channel in channels {
+    invariant covers(used, list)
     invariant is_traced(old list, list, at, channels[..done], setting)
     invariant are_traced_holds(holds, old list, list, at, setting)
     invariant every hold in holds {
       every left in channels[done..] { hold.channel < left }
     }
 
-    holds.append(trace_channel(edit list, at, channel, setting))
+    holds.append(trace_channel(edit list, at, channel, setting, used))
   }
 
   holds
@@ -659,11 +696,21 @@ spec fn are_traced_holds(
 }
 
 // A trace is an ordinary change to the run from where it starts to the cue at `at`.
-fn trace_channel(edit list: List<Cue>, at: Size, channel: Channel, setting: Setting) -> List<Hold> {
+fn trace_channel(
+  edit list: List<Cue>,
+  at: Size,
+  channel: Channel,
+  setting: Setting,
+  used: Set<Channel>,
+) -> List<Hold> {
   require at < list.size
+  proved require covers(used, list), used.has(channel) or setting is :relative(_)
+  claim covers(used, list)
   claim is_traced(old list, list, at, [channel], setting)
   claim are_traced_holds(result, old list, list, at, setting)
   claim every hold in result { hold.channel == channel }
+
+  if not used.has(channel) { return [] }
 
   first = levels.start_of_trace(list, at, channel, setting) else return []
   stops_short = not list[first].levels.has(channel) and levels.tracked_level(list, at, channel) != 0

@@ -96,7 +96,7 @@ pub fn revise(take list: List<Cue>, entries: [Entry]) -> Revision {
     }
   }
 
-  var applied = List<Applied>()
+  var applied = List<Applied>(), used = Set.of(cues.channels(list))
   for entry in entries {
     invariant every cue in old list {
       is_named(cue, entries) or any now in list { is_intact(cue, now, entries) }
@@ -109,7 +109,7 @@ pub fn revise(take list: List<Cue>, entries: [Entry]) -> Revision {
       }
     }
 
-    holds = edits.apply(edit list, entry.request) catch refusal {
+    holds = edits.apply(edit list, entry.request, edit used) catch refusal {
       fail entry.line.mistake(explain(refusal, entry.request))
     }
 
