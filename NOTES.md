@@ -30,6 +30,8 @@
 12. A traced edit changes no channel that it doesn't name, and no channel in a cue before that
     channel's source.
 13. A channel that's off in the named cue isn't traced, so an earlier blackout stays black.
+14. Naming a channel that's off in all the named cues makes no difference to the list that a relative
+    edit leaves.
 
 ## Other rules
 - The sheet lists the channels that some cue of the revised list records, in ascending order.

@@ -146,7 +146,8 @@ For each single edit, whether it names one cue or a run:
   are blocked, unblocked or removed. An inserted cue has its label, isn't a block, records nothing
   and looks like the one before it. No other cue comes or goes, and the cues stay in order.
 - A relative change moves each named channel in each named cue just once, from the level that it
-  showed there, and stops at 0 and 100. It lights no channel that was off, in any cue.
+  showed there, and stops at 0 and 100. It lights no channel that was off, in any cue. If a channel
+  is off in all the named cues, what every cue records for it stays as it was.
 - No cue in a run but the first gains a level of its own. In a relative change, the first only gains
   one for a channel that moves.
 - An ordinary `set`, `clear` or `delete` shows on from the last cue that it names, up to the next

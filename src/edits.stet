@@ -264,6 +264,12 @@ spec fn only_nudges(before: [Cue], after: [Cue], offset: Int) -> Bool {
   }
 }
 
+spec fn is_off(list: [Cue], request: Edit, channel: Channel) -> Bool {
+  every at, cue in list {
+    if names(request, cue) { level_in(list, at, channel) == 0 }
+  }
+}
+
 spec fn has_cue(list: [Cue], number: CueNumber) -> Bool {
   any cue in list { cue.number == number }
 }
@@ -313,6 +319,17 @@ pub fn apply(edit list: List<Cue>, request: Edit, edit used: Set<Channel>) -> Li
   claim if succeeds
       and request.action is :set(_, :relative(offset), _) | :trace(_, :relative(offset)) {
     only_nudges(old list, list, offset)
+  }
+
+  // Nor does it record or remove a level of a channel that's off in all the named cues.
+  claim if succeeds and request.action is :set(_, :relative(_), _) | :trace(_, :relative(_)) {
+    every channel: Channel {
+      if is_off(old list, request, channel) {
+        every at in 0..list.size {
+          list[at].levels.get(channel) == (old list)[at].levels.get(channel)
+        }
+      }
+    }
   }
 
   // From the named cue on, the show looks as it would after the same edit without a trace.

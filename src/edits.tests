@@ -179,3 +179,51 @@ test "a trace that changes no level records nothing after a block" {
     .is_empty()
   expect list == read(text)
 }
+
+type Lamp = Int where 1 <= it <= 4
+type Place = Int where 0 <= it <= 3
+
+data Drawn { is_block: Bool, levels: Map<Lamp, Level> }
+
+test "naming a channel that's off in all the named cues makes no difference to a relative edit" (
+  drawn: [Drawn; 4],
+  ends: (Place, Place),
+  offset: levels.Offset,
+  reach: Reach?,  // With none, the edit is traced.
+) {
+  var text = ""
+  for at, cue in drawn {
+    text.add("cue {at}{if cue.is_block { " block" } else { "" }};")
+    for lamp, level in cue.levels { text.add("{lamp}@{level};") }
+  }
+
+  var wide = read(text), narrow = read(text)
+  last = max(ends.0, ends.1)
+  first = if reach is none { last } else { min(ends.0, ends.1) }
+  var everything = List<Channel>(), lit = List<Channel>()
+  for channel in 1..=5 {
+    everything.push(channel)
+    for at in first..=last {
+      if levels.tracked_level(wide, at, channel) != 0 { lit.push_unique(channel) }
+    }
+  }
+
+  run = (wide[first].number, wide[last].number)
+  expect apply_one(edit wide, nudge(run, everything, offset, reach))
+    == apply_one(edit narrow, nudge(run, lit, offset, reach))
+  expect wide == narrow
+}
+
+fn nudge(
+  run: (CueNumber, CueNumber),
+  channels: Channels,
+  offset: levels.Offset,
+  reach: Reach?,
+) -> Edit {
+  action: Action = match reach {
+    some(given) => :set(channels, :relative(offset), given)
+    none => :trace(channels, :relative(offset))
+  }
+
+  Edit { first: run.0, last: run.1, action }
+}

@@ -207,6 +207,18 @@ test "an input is never overwritten" with scenarios {
   })
 }
 
+test "my comment survives --force with another spelling of my cue list" with scenarios {
+  cues = "# my notes\ncue 1\n  1 @ 50\n"
+  with_tool(() => {
+    write_file("show.cues", cues)
+    write_file("notes.edits", "cue 1 set 1 @ 70\n")
+    expect run_command("show.cues notes.edits --out ./show.cues --force") == input_refusal
+    expect read_file("show.cues") == cues
+    expect run_command("show.cues")
+      == CommandResult { stdout: "cue 1\n  channel  level  from\n        1     50  cue 1 (here)\n" }
+  })
+}
+
 test "my notes survive being named by --out, until I give --force" with scenarios {
   cues = "cue 1: Preset\n  1 @ 50\ncue 2\ncue 3 block: Act two\n"
   edits = "cue 1 set 1 @ 30\n"
