@@ -1,10 +1,7 @@
 # Notes
 
 ## Open questions about the spec
-- What should `trace` do when a block is the source, or lies between the source and the named cue?
-  The ticket doesn't mention blocks, and changing the source would change the block's look, against
-  rule 2. For now the trace stops short: the cue after the last such block records the new level,
-  and the summary says so. The block, the source and the cues between them stay as they were.
+None.
 
 ## Rules that must always hold
 1. The sheet shows each channel at the level that was last recorded for it, or off if there's none,
@@ -41,6 +38,8 @@
   so `1-10000` can stand for everything.
 - A relative change that moves nothing is accepted, and counts as an edit.
 - A traced edit that leaves a lit channel's level as it was records nothing, even after a block.
+- A trace stops short at a block that it doesn't name, even one that's the source. The cue after the
+  last such block records the level.
 - A block that a traced edit names doesn't stop that trace, and goes on inheriting the level.
 - `cue 2-2` counts as a run, so it's a mistake with `trace`, `insert`, `block` and `unblock`.
 - A channel that a relative change takes down to 0 is off, so a later `+N` leaves it off.
@@ -52,6 +51,8 @@
   unblocks the cue.
 - A block can itself be edited or deleted. Once it's deleted, it no longer stops anything.
 - Cue numbers are decimals, so 1.10 is 1.1, and comes before 1.5.
+- A comma always separates channels, so `1,024` is 1 and 24.
+- A file has no mark for its end, so one that's cut short is accepted if what's left makes sense.
 - Two levels for one channel in a cue are a mistake, and so is any control character but a tab.
 - Lines end in LF or CR LF. Any other line break, such as a word processor's U+2028 or U+2029, is a
   mistake, even in a comment or a label.
@@ -68,8 +69,12 @@
   mistake is reported before that.
 - An input is the file that was read, even if it's renamed during the run, and also any file that
   has taken its name.
-- `/dev/stdout`, `/dev/stderr`, `/dev/fd/N` and a link straight to one need no `--force`, even if
-  the shell has sent them to a file. But `--out f > f` does, since the shell has made `f` by then.
+- `/dev/stdout`, `/dev/stderr` and a link straight to one need no `--force`, even if the shell has
+  sent them to a file. But `--out f > f` does, since the shell has made `f` by then.
+- Another descriptor, such as `/dev/fd/3`, needs no `--force` if it's a pipe or an empty file. It's
+  refused if it's a file that isn't empty, and so is a link to it when it goes to any file, even
+  with `--force`.
+- Edits that are typed at a terminal can't go with `--out /dev/stdout`, as that's the same terminal.
 - Without `--force`, a file that takes a new name during the run is kept, and the run is refused.
   That's so through a link too.
 - A run with `--force` may exit with 2 and "it's busy" while another is saving to the same new name.

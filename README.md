@@ -46,6 +46,8 @@ A level may be given to a list of channels and ranges, in any order and with no 
 `20,1-12 @ 50`. A range includes both ends, and can't fall. A list can't name a channel twice, or
 have over 10,000 of them. The revised list has one channel to a line.
 
+Careful: a comma always separates channels, so `1,024` is channels 1 and 24. Write `1024`.
+
 Careful: all that follows the colon is the label, so `cue 4: Act two block` isn't a block. Write
 `cue 4 block: Act two`.
 

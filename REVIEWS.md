@@ -83,3 +83,7 @@ I saw each of these, and count none as a bug.
    read as 5. The format has no mark for its end.
 4. **Edits typed at a terminal can't go with `--out /dev/stdout`.** `show /dev/stdin --out
    /dev/stdout` exits with 2 and "--out would overwrite an input", as both are the same terminal.
+
+## Since then
+The owner has settled all of the points above. The overwritten input, the runs through a link and
+the slow edits are fixed. The rest stay as they were, and are rules in NOTES.md.

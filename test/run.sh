@@ -110,3 +110,12 @@ expect_exit 0 "$PROGRAM" show edits --out /dev/stderr
 diff expected err
 expect_exit 0 "$PROGRAM" show edits --out /dev/fd/3 3> third
 diff expected third
+
+# But such a descriptor is refused if its file isn't empty, and so is a link to it if it's any file.
+ln -s /dev/fd/3 to_third
+for force in '' --force; do
+  expect_exit 2 "$PROGRAM" show edits --out /dev/fd/3 $force 3>> third
+  diff expected third
+  expect_exit 2 "$PROGRAM" show edits --out to_third $force 3> empty
+  test ! -s empty
+done
