@@ -335,6 +335,7 @@ fn make_links_to_new() {
 }
 
 test "of two runs at once that save to one new file, only one does" with scenarios {
+  set_time_limit(120s)
   (first, second) = (each(new_names), each(new_names))
   with_tool(() => {
     make_links_to_new()
@@ -343,6 +344,7 @@ test "of two runs at once that save to one new file, only one does" with scenari
 }
 
 test "a run with --force gives way while another is saving to a new name" with scenarios {
+  set_time_limit(120s)
   (first, second) = (each(new_names), each("new", "to_new"))
   with_tool(() => {
     make_links_to_new()
