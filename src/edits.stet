@@ -1,6 +1,6 @@
 // The edits that a designer can make, and what each promises about the other cues.
 import ./cues { Channel, Channels, Cue, CueNumber, Level, covers, in_order, level_in }
-import ./levels { Reach, Setting, applied, reaches, reaches_back }
+import ./levels { Reach, Setting, new_level, reaches, reaches_back }
 
 pub type Action =
   | set(Channels, Setting, Reach)
@@ -21,7 +21,7 @@ pub type Purpose = keep_block | restore | start_after_block
 
 // A level that an edit added to a later cue, so that the cue looks as it did, or that a trace added
 // to the cue after a block, so that the block does.
-pub data Hold { cue: CueNumber, purpose: Purpose, channel: Channel, level: Level }
+pub data Addition { cue: CueNumber, purpose: Purpose, channel: Channel, level: Level }
 
 pub spec fn names(request: Edit, cue: Cue) -> Bool { request.first <= cue.number <= request.last }
 
@@ -79,7 +79,7 @@ spec fn is_edited(before: [Cue], at: Int, now: Cue, request: Edit) -> Bool {
       match action {
         :set(named, setting, _) if named.has(channel) => {
           shown = level_in(before, at, channel)
-          level = applied(setting, shown)
+          level = new_level(setting, shown)
           is_given = was.number == request.first and (setting is :absolute(_) or level != shown)
           match now.levels.get(channel) {
             some(recorded) => (was.levels.has(channel) or is_given) and recorded == level
@@ -88,7 +88,7 @@ spec fn is_edited(before: [Cue], at: Int, now: Cue, request: Edit) -> Bool {
         }
         :trace(named, setting) if named.has(channel) => match now.levels.get(channel) {
           some(recorded) => records_traced(before, at, at, channel, setting)
-            and recorded == applied(setting, level_in(before, at, channel))
+            and recorded == new_level(setting, level_in(before, at, channel))
           none => not records_traced(before, at, at, channel, setting)
         }
         :clear(named, _) if named.has(channel) => not now.levels.has(channel)
@@ -111,7 +111,7 @@ spec fn stops_at_block(
     and list[other - 1].is_block
     and not list[other].levels.has(channel)
     and reaches_back(list, at, other, channel)
-    and applied(setting, shown) != shown
+    and new_level(setting, shown) != shown
 }
 
 // Whether the cue at `other`, which is no later than `at`, should record the channel once it's been
@@ -133,7 +133,7 @@ spec fn records_traced(
 spec fn shown_traced(list: [Cue], at: Int, other: Int, channel: Channel, setting: Setting) -> Int {
   shown = level_in(list, other, channel)
   if reaches_back(list, at, other, channel) or reaches(list, at, at, other, channel, :tracking) {
-    applied(setting, shown)
+    new_level(setting, shown)
   } else {
     shown
   }
@@ -165,7 +165,7 @@ spec fn level_after(
   match action {
     :set(named, setting, reach)
       if named.has(channel) and reaches(list, first, last, other, channel, reach) =>
-        applied(setting, shown)
+        new_level(setting, shown)
     :trace(named, setting) if named.has(channel) =>
       shown_traced(list, last, other, channel, setting)
     :clear(named, reach)
@@ -193,45 +193,51 @@ spec fn is_carried(before: [Cue], after: [Cue], first: Int, last: Int, request: 
   }
 }
 
-// Whether the hold is a level that the cue at `at` in `before` didn't have, and without which that
-// cue, at `now` in `after`, wouldn't look as it did.
-spec fn is_needed(hold: Hold, before: [Cue], at: Int, after: [Cue], now: Int) -> Bool {
+// Whether the addition is a level that the cue at `at` in `before` didn't have, and without which
+// that cue, at `now` in `after`, wouldn't look as it did.
+spec fn is_needed(addition: Addition, before: [Cue], at: Int, after: [Cue], now: Int) -> Bool {
   0 <= at < before.size
     and 0 <= now < after.size
-    and hold.cue == before[at].number
-    and hold.purpose == if before[at].is_block { Purpose.keep_block } else { Purpose.restore }
-    and not before[at].levels.has(hold.channel)
-    and after[now].levels.get(hold.channel) == hold.level
-    and hold.level == level_in(before, at, hold.channel)
-    and hold.level != level_in(after, now - 1, hold.channel)
+    and addition.cue == before[at].number
+    and addition.purpose == if before[at].is_block { Purpose.keep_block } else { Purpose.restore }
+    and not before[at].levels.has(addition.channel)
+    and after[now].levels.get(addition.channel) == addition.level
+    and addition.level == level_in(before, at, addition.channel)
+    and addition.level != level_in(after, now - 1, addition.channel)
 }
 
-// Whether the hold is the level with which a trace from the cue at `at` had to start after a block.
-spec fn is_start(hold: Hold, before: [Cue], after: [Cue], at: Int, setting: Setting) -> Bool {
-  before.size == after.size and hold.purpose is :start_after_block and any i, cue in before {
-    hold.cue == cue.number
-      and stops_at_block(before, at, i, hold.channel, setting)
-      and after[i].levels.get(hold.channel) == hold.level
+// Whether this is the level with which a trace from the cue at `at` had to start after a block.
+spec fn is_start(
+  addition: Addition,
+  before: [Cue],
+  after: [Cue],
+  at: Int,
+  setting: Setting,
+) -> Bool {
+  before.size == after.size and addition.purpose is :start_after_block and any i, cue in before {
+    addition.cue == cue.number
+      and stops_at_block(before, at, i, addition.channel, setting)
+      and after[i].levels.get(addition.channel) == addition.level
   }
 }
 
-// Whether the holds have every level that the cue has gained.
-spec fn is_reported(was: Cue, now: Cue, holds: [Hold]) -> Bool {
+// Whether the additions have every level that the cue has gained.
+spec fn is_reported(was: Cue, now: Cue, additions: [Addition]) -> Bool {
   every channel: Channel {
     was.levels.has(channel)
       or not now.levels.has(channel)
-      or any hold in holds { hold.cue == was.number and hold.channel == channel }
+      or any addition in additions { addition.cue == was.number and addition.channel == channel }
   }
 }
 
 // A channel only comes twice if its trace starts after one block and ends at another.
-spec fn has_rising_channels(holds: [Hold]) -> Bool {
-  every later in 0..holds.size {
+spec fn has_rising_channels(additions: [Addition]) -> Bool {
+  every later in 0..additions.size {
     every earlier in 0..later {
-      holds[earlier].channel < holds[later].channel
-        or (holds[earlier].channel == holds[later].channel
-          and holds[earlier].purpose is :start_after_block
-          and holds[later].purpose is :keep_block)
+      additions[earlier].channel < additions[later].channel
+        or (additions[earlier].channel == additions[later].channel
+          and additions[earlier].purpose is :start_after_block
+          and additions[later].purpose is :keep_block)
     }
   }
 }
@@ -286,7 +292,7 @@ spec fn is_allowed(list: [Cue], request: Edit) -> Bool {
 }
 
 // `used` has every channel that the list records, so an edit needn't search the cues for any other.
-pub fn apply(edit list: List<Cue>, request: Edit, edit used: Set<Channel>) -> List<Hold> {
+pub fn apply(edit list: List<Cue>, request: Edit, edit used: Set<Channel>) -> List<Addition> {
   proved require in_order(list), covers(used, list)
   claim in_order(list) and covers(used, list)
   claim succeeds == is_allowed(old list, request)
@@ -386,18 +392,18 @@ pub fn apply(edit list: List<Cue>, request: Edit, edit used: Set<Channel>) -> Li
     }
   }
 
-  // Each hold that's reported is a level that was added, to a later cue that has to keep its look
-  // and wouldn't without it, or else to the cue where a block stopped a trace.
+  // Each level that's reported was added, either to a later cue that has to keep its look and
+  // wouldn't without it, or else to the cue where a block stopped a trace.
   claim if succeeds {
-    every hold in result {
+    every addition in result {
       any at, cue in old list {
         cue.number > request.last
           and is_protected(cue, request)
           and moved(old list, at, list, request) is some(now)
-          and is_needed(hold, old list, at, list, now)
+          and is_needed(addition, old list, at, list, now)
       }
         or (request.action is :trace(_, setting) and any at, cue in old list {
-          names(request, cue) and is_start(hold, old list, list, at, setting)
+          names(request, cue) and is_start(addition, old list, list, at, setting)
         })
     }
   }
@@ -489,15 +495,15 @@ fn delete(
   last: Size,
   reach: Reach,
   used: Set<Channel>,
-) -> List<Hold> {
+) -> List<Addition> {
   require first <= last < list.size
   proved require covers(used, list)
 
   // allow(slow-guard): checking that the channels rise costs less than sorting them did.
-  holds =
+  additions =
     change_all(edit list, first, last, cues.channels(list[first..last + 1]), none, reach, used)
   remove_empty(edit list, first, last)
-  holds
+  additions
 }
 
 // Changing one channel leaves the others alone, so each is changed as if it were the only one.
@@ -509,7 +515,7 @@ fn change_all(
   setting: Setting?,
   reach: Reach,
   used: Set<Channel>,
-) -> List<Hold> {
+) -> List<Addition> {
   require first <= last < list.size
   proved require covers(used, list)
   proved require if setting is some(:absolute(_)) {
@@ -519,24 +525,24 @@ fn change_all(
   claim covers(used, list)
   claim only_edits(old list, list, first, last, reach)
   claim is_changed(old list, list, first, last, channels, setting, reach)
-  claim are_holds(result, old list, list, first, last, reach)
+  claim are_additions(result, old list, list, first, last, reach)
 
-  var holds = List<Hold>()
+  var additions = List<Addition>()
   for done, channel in channels {
     invariant covers(used, list)
     invariant only_edits(old list, list, first, last, reach)
     invariant is_changed(old list, list, first, last, channels[..done], setting, reach)
-    invariant are_holds(holds, old list, list, first, last, reach)
-    invariant every hold in holds {
-      every left in channels[done..] { hold.channel < left }
+    invariant are_additions(additions, old list, list, first, last, reach)
+    invariant every addition in additions {
+      every left in channels[done..] { addition.channel < left }
     }
 
     if used.has(channel) {
-      holds.append(change(edit list, first, last, channel, setting, reach))
+      additions.append(change(edit list, first, last, channel, setting, reach))
     }
   }
 
-  holds
+  additions
 }
 
 // Whether these channels have the setting, as far as it's meant to show, and the rest are as they
@@ -583,8 +589,8 @@ spec fn only_edits(before: [Cue], after: [Cue], first: Int, last: Int, reach: Re
 }
 
 // Whether these are just the levels that edits to the run added to other cues, and each is needed.
-spec fn are_holds(
-  holds: [Hold],
+spec fn are_additions(
+  additions: [Addition],
   before: [Cue],
   after: [Cue],
   first: Int,
@@ -592,13 +598,13 @@ spec fn are_holds(
   reach: Reach,
 ) -> Bool {
   before.size == after.size
-    and has_rising_channels(holds)
+    and has_rising_channels(additions)
     and every i in 0..before.size {
-      first <= i <= last or is_reported(before[i], after[i], holds)
+      first <= i <= last or is_reported(before[i], after[i], additions)
     }
-    and every hold in holds {
-      (hold.purpose is :keep_block or reach is :cue_only)
-        and any i in last + 1..before.size { is_needed(hold, before, i, after, i) }
+    and every addition in additions {
+      (addition.purpose is :keep_block or reach is :cue_only)
+        and any i in last + 1..before.size { is_needed(addition, before, i, after, i) }
     }
 }
 
@@ -625,14 +631,14 @@ fn change(
   channel: Channel,
   setting: Setting?,
   reach: Reach,
-) -> List<Hold> {
+) -> List<Addition> {
   require first <= last < list.size
-  claim are_holds(result, old list, list, first, last, reach)
+  claim are_additions(result, old list, list, first, last, reach)
 
   held = levels.change(edit list, first, last, channel, setting, reach) else return []
   cue = list[held]
   purpose: Purpose = if cue.is_block { :keep_block } else { :restore }
-  [Hold { cue: cue.number, purpose, channel, level: cue.levels[channel] }]
+  [Addition { cue: cue.number, purpose, channel, level: cue.levels[channel] }]
 }
 
 // Each channel has its own source, and tracing one leaves the others alone.
@@ -642,7 +648,7 @@ fn trace_all(
   channels: Channels,
   setting: Setting,
   used: Set<Channel>,
-) -> List<Hold> {
+) -> List<Addition> {
   require at < list.size
   proved require covers(used, list)
   proved require if setting is :absolute(_) {
@@ -651,22 +657,22 @@ fn trace_all(
 
   claim covers(used, list)
   claim is_traced(old list, list, at, channels, setting)
-  claim are_traced_holds(result, old list, list, at, setting)
+  claim are_traced_additions(result, old list, list, at, setting)
   claim if setting is :relative(offset) { only_nudges(old list, list, offset) }
 
-  var holds = List<Hold>()
+  var additions = List<Addition>()
   for done, channel in channels {
     invariant covers(used, list)
     invariant is_traced(old list, list, at, channels[..done], setting)
-    invariant are_traced_holds(holds, old list, list, at, setting)
-    invariant every hold in holds {
-      every left in channels[done..] { hold.channel < left }
+    invariant are_traced_additions(additions, old list, list, at, setting)
+    invariant every addition in additions {
+      every left in channels[done..] { addition.channel < left }
     }
 
-    holds.append(trace_channel(edit list, at, channel, setting, used))
+    additions.append(trace_channel(edit list, at, channel, setting, used))
   }
 
-  holds
+  additions
 }
 
 // Whether these channels have been traced from the cue at `at`, and the rest are as they were.
@@ -695,20 +701,20 @@ spec fn is_traced(
 }
 
 // Whether these have every level that traces added to other cues, and each is needed.
-spec fn are_traced_holds(
-  holds: [Hold],
+spec fn are_traced_additions(
+  additions: [Addition],
   before: [Cue],
   after: [Cue],
   at: Int,
   setting: Setting,
 ) -> Bool {
   before.size == after.size
-    and has_rising_channels(holds)
-    and every i in 0..before.size { i == at or is_reported(before[i], after[i], holds) }
-    and every hold in holds {
-      is_start(hold, before, after, at, setting)
-        or (hold.purpose is :keep_block
-          and any i in at + 1..before.size { is_needed(hold, before, i, after, i) })
+    and has_rising_channels(additions)
+    and every i in 0..before.size { i == at or is_reported(before[i], after[i], additions) }
+    and every addition in additions {
+      is_start(addition, before, after, at, setting)
+        or (addition.purpose is :keep_block
+          and any i in at + 1..before.size { is_needed(addition, before, i, after, i) })
     }
 }
 
@@ -719,22 +725,28 @@ fn trace_channel(
   channel: Channel,
   setting: Setting,
   used: Set<Channel>,
-) -> List<Hold> {
+) -> List<Addition> {
   require at < list.size
   proved require covers(used, list), used.has(channel) or setting is :relative(_)
   claim covers(used, list)
   claim is_traced(old list, list, at, [channel], setting)
-  claim are_traced_holds(result, old list, list, at, setting)
-  claim every hold in result { hold.channel == channel }
+  claim are_traced_additions(result, old list, list, at, setting)
+  claim every addition in result { addition.channel == channel }
 
   if not used.has(channel) { return [] }
 
   first = levels.start_of_trace(list, at, channel, setting) else return []
   stops_short = not list[first].levels.has(channel) and levels.tracked_level(list, at, channel) != 0
-  holds = change(edit list, first, at, channel, setting, :tracking)
-  if not stops_short { return holds }
+  additions = change(edit list, first, at, channel, setting, :tracking)
+  if not stops_short { return additions }
 
   cue = list[first]
-  hold = Hold { cue: cue.number, purpose: :start_after_block, channel, level: cue.levels[channel] }
-  [hold] + holds
+  addition = Addition {
+    cue: cue.number,
+    purpose: :start_after_block,
+    channel,
+    level: cue.levels[channel],
+  }
+
+  [addition] + additions
 }

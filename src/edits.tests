@@ -7,7 +7,7 @@ fn in_cue(number: CueNumber, action: Action) -> Edit {
   Edit { first: number, last: number, action }
 }
 
-fn apply_one(edit list: List<Cue>, request: Edit) -> List<Hold> {
+fn apply_one(edit list: List<Cue>, request: Edit) -> List<Addition> {
   var used = Set.of(cues.channels(list))
   apply(edit list, request, edit used)
 }
@@ -16,7 +16,7 @@ test "a cue is protected from when it's made a block until it's unblocked" {
   var list = read("cue 1; cue 2")
   _ = apply_one(edit list, in_cue(2, :block))
   expect apply_one(edit list, in_cue(1, :set([1], :absolute(70), :tracking)))
-    == [Hold { cue: 2, purpose: :keep_block, channel: 1, level: 0 }]
+    == [Addition { cue: 2, purpose: :keep_block, channel: 1, level: 0 }]
 
   _ = apply_one(edit list, in_cue(2, :unblock))
   expect apply_one(edit list, in_cue(1, :set([2], :absolute(30), :tracking))).is_empty()
@@ -26,7 +26,7 @@ test "a cue is protected from when it's made a block until it's unblocked" {
 test "clearing a level for one cue only moves it to the next" {
   var list = read("cue 1; 1@50; cue 2")
   expect apply_one(edit list, in_cue(1, :clear([1], :cue_only)))
-    == [Hold { cue: 2, purpose: :restore, channel: 1, level: 50 }]
+    == [Addition { cue: 2, purpose: :restore, channel: 1, level: 50 }]
   expect list == read("cue 1; cue 2; 1@50")
 }
 
@@ -64,8 +64,8 @@ test "an inserted cue goes in by its number, and records nothing" {
 test "deleting a cue takes its levels out of the cues up to the next block" {
   var list = read("cue 1; 1@10; cue 2; 2@60; 1@50; 3@5; cue 3; 3@9; cue 4 block")
   expect apply_one(edit list, in_cue(2, :delete(:tracking))) == [
-    Hold { cue: 4, purpose: :keep_block, channel: 1, level: 50 },
-    Hold { cue: 4, purpose: :keep_block, channel: 2, level: 60 },
+    Addition { cue: 4, purpose: :keep_block, channel: 1, level: 50 },
+    Addition { cue: 4, purpose: :keep_block, channel: 2, level: 60 },
   ]
   expect list == read("cue 1; 1@10; cue 3; 3@9; cue 4 block; 1@50; 2@60")
 }
@@ -85,8 +85,8 @@ test "the last remaining cue can be deleted, even if it's a block" {
 test "each channel of a list stops at its own place, and is reported in rising order" {
   var list = read("cue 1; 3@70; cue 2; 2@5; cue 3 block")
   expect apply_one(edit list, in_cue(1, :set([1, 2, 3, 4], :absolute(70), :tracking))) == [
-    Hold { cue: 3, purpose: :keep_block, channel: 1, level: 0 },
-    Hold { cue: 3, purpose: :keep_block, channel: 4, level: 0 },
+    Addition { cue: 3, purpose: :keep_block, channel: 1, level: 0 },
+    Addition { cue: 3, purpose: :keep_block, channel: 4, level: 0 },
   ]
   expect list == read("cue 1; 1-4@70; cue 2; 2@5; cue 3 block; 1,4@0")
 }
@@ -110,7 +110,7 @@ test "a run's first cue records the level, and the others only replace their own
     first: 2,
     last: 3,
     action: :set([1], :absolute(80), :tracking),
-  }) == [Hold { cue: 5, purpose: :keep_block, channel: 1, level: 60 }]
+  }) == [Addition { cue: 5, purpose: :keep_block, channel: 1, level: 60 }]
 
   expect list
     == read("cue 1; 1@20; cue 2; 1@80; cue 2.5 block; cue 3; 1@80; cue 4; cue 5 block; 1@60")
@@ -139,8 +139,8 @@ test "clearing a run is only refused if none of its cues has anything to remove"
 test "a trace changes each channel at its own source, and then carries forward" {
   var list = read("cue 1; 1,2,4@50; cue 2; 2@95; cue 3; 3@5; cue 4; 1@25; cue 5 block")
   expect apply_one(edit list, in_cue(3, :trace([1, 2, 3], :relative(10)))) == [
-    Hold { cue: 5, purpose: :keep_block, channel: 2, level: 95 },
-    Hold { cue: 5, purpose: :keep_block, channel: 3, level: 5 },
+    Addition { cue: 5, purpose: :keep_block, channel: 2, level: 95 },
+    Addition { cue: 5, purpose: :keep_block, channel: 3, level: 5 },
   ]
   expect list
     == read("cue 1; 1@60; 2,4@50; cue 2; 2@100; cue 3; 3@15; cue 4; 1@25; cue 5 block; 2@95; 3@5")
@@ -160,8 +160,8 @@ test "a trace stops short of the last block that shows the level, even if that's
   var list = read("{start}; cue 4; cue 5; cue 6 block")
   expect apply_one(edit list, in_cue(each(4, 5), :trace([1], each(:absolute(60), :relative(10)))))
     == [
-      Hold { cue: 4, purpose: :start_after_block, channel: 1, level: 60 },
-      Hold { cue: 6, purpose: :keep_block, channel: 1, level: 50 },
+      Addition { cue: 4, purpose: :start_after_block, channel: 1, level: 60 },
+      Addition { cue: 6, purpose: :keep_block, channel: 1, level: 50 },
     ]
   expect list == read("{start}; cue 4; 1@60; cue 5; cue 6 block; 1@50")
 }

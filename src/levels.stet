@@ -7,7 +7,7 @@ pub type Offset = Int where -100 <= it <= 100 and it != 0
 pub type Setting = absolute(Level) | relative(Offset)
 
 // What a setting makes of a level that a cue showed.
-pub spec fn applied(setting: Setting, shown: Int) -> Int {
+pub spec fn new_level(setting: Setting, shown: Int) -> Int {
   match setting {
     :absolute(level) => level
     :relative(_) if shown == 0 => 0
@@ -25,7 +25,7 @@ pub spec fn shown_after(
   setting: Setting?,
 ) -> Int {
   match setting {
-    some(given) => applied(given, level_in(list, at, channel))
+    some(given) => new_level(given, level_in(list, at, channel))
     none => level_in(list, first - 1, channel)
   }
 }
@@ -42,7 +42,7 @@ pub spec fn records_after(
   0 <= at < list.size
     and setting is some(given)
     and (list[at].levels.has(channel)
-      or (at == first and (given is :absolute(_) or applied(given, shown) != shown)))
+      or (at == first and (given is :absolute(_) or new_level(given, shown) != shown)))
 }
 
 // Whether a change to the channel in the run is meant to show in the cue at `other`.
@@ -225,7 +225,7 @@ pub fn start_of_trace(list: [Cue], at: Size, channel: Channel, setting: Setting)
   require at < list.size
   claim (result is none)
     == (level_in(list, at, channel) != 0
-      and applied(setting, level_in(list, at, channel)) == level_in(list, at, channel))
+      and new_level(setting, level_in(list, at, channel)) == level_in(list, at, channel))
   claim if result is some(first) {
     if level_in(list, at, channel) == 0 {
       first == at

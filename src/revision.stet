@@ -1,12 +1,12 @@
 // Applies a whole file of edits to a cue list.
 import ./cues { Channel, Cue, in_order, level_in, number_text }
 import ./edit_file { Entry }
-import ./edits { Edit, Hold, Refusal }
+import ./edits { Edit, Addition, Refusal }
 import ./syntax { Line }
 
-// The line that asked for an edit, and the levels that the edit added to later cues.
-pub data Applied { line: Line, holds: List<Hold> }
-pub data Revision { list: List<Cue>, applied: List<Applied> }
+// The line that asked for an edit, and the levels that the edit added to protect other cues.
+pub data AppliedEdit { line: Line, additions: List<Addition> }
+pub data Revision { list: List<Cue>, applied: List<AppliedEdit> }
 
 spec fn is_named(cue: Cue, entries: [Entry]) -> Bool {
   any entry in entries { edits.names(entry.request, cue) }
@@ -48,14 +48,14 @@ pub fn revise(take list: List<Cue>, entries: [Entry]) -> Revision {
   proved require in_order(list)
   claim if succeeds { in_order(result.list) }
 
-  // Each edit is applied once, in the file's order, and is reported with its own line and holds.
+  // Each edit is applied once, in the file's order, and is reported with its line and additions.
   claim before edits.apply(_, request) { entries.get(edits.apply.calls.size)?.request == request }
 
   claim if succeeds {
     edits.apply.calls.size == entries.size
       and result.applied.size == entries.size
       and every i, call in edits.apply.calls {
-        result.applied[i].line == entries[i].line and call.result == result.applied[i].holds
+        result.applied[i].line == entries[i].line and call.result == result.applied[i].additions
       }
   }
 
@@ -96,7 +96,7 @@ pub fn revise(take list: List<Cue>, entries: [Entry]) -> Revision {
     }
   }
 
-  var applied = List<Applied>(), used = Set.of(cues.channels(list))
+  var applied = List<AppliedEdit>(), used = Set.of(cues.channels(list))
   for entry in entries {
     invariant every cue in old list {
       is_named(cue, entries) or any now in list { is_intact(cue, now, entries) }
@@ -109,11 +109,11 @@ pub fn revise(take list: List<Cue>, entries: [Entry]) -> Revision {
       }
     }
 
-    holds = edits.apply(edit list, entry.request, edit used) catch refusal {
+    additions = edits.apply(edit list, entry.request, edit used) catch refusal {
       fail entry.line.mistake(explain(refusal, entry.request))
     }
 
-    applied.push(Applied { line: entry.line, holds })
+    applied.push(AppliedEdit { line: entry.line, additions })
   }
 
   Revision { list, applied }

@@ -1,7 +1,7 @@
 // The summary of a revision: what each edit did, and how the cues look different in the end.
 import printf
-import ./cues { Channel, Cue, Level, Look, is_look, number_text }
-import ./revision { Applied, Revision }
+import ./cues { Channel, Cue, Level, Look, number_text }
+import ./revision { AppliedEdit, Revision }
 import ./syntax
 
 pub fn write<E>(original: [Cue], revised: Revision, add: fn([u8]) fails E) {
@@ -12,18 +12,19 @@ pub fn write<E>(original: [Cue], revised: Revision, add: fn([u8]) fails E) {
   write_differences(original, revised.list, add)
 }
 
-fn describe(applied: Applied) -> Text {
+fn describe(applied: AppliedEdit) -> Text {
   line = applied.line
   label = if line.label.is_empty() { "" } else { ": {printf.replace_control_chars(line.label)}" }
   var text = "line {line.number}: {line.words.join(" ")}{label}\n"
-  for hold in applied.holds {
-    purpose = match hold.purpose {
+  for addition in applied.additions {
+    purpose = match addition.purpose {
       :keep_block => "to keep the block's look"
       :restore => "to restore its look"
       :start_after_block => "since a trace stops at a block"
     }
 
-    text.add("  added {hold.channel} @ {hold.level} to cue {number_text(hold.cue)}, {purpose}\n")
+    added = "{addition.channel} @ {addition.level}"
+    text.add("  added {added} to cue {number_text(addition.cue)}, {purpose}\n")
   }
 
   text
