@@ -1,6 +1,6 @@
 // The edits that a designer can make, and what each promises about the other cues.
 import ./cues { Channel, Channels, Cue, CueNumber, Level, covers, in_order, level_in }
-import ./levels { Reach, Setting, new_level, reaches, reaches_back }
+import ./levels { Change, Reach, Setting, new_level, reaches, reaches_back }
 
 pub type Action =
   | set(Channels, Setting, Reach)
@@ -427,7 +427,7 @@ pub fn apply(edit list: List<Cue>, request: Edit, edit used: Set<Channel>) -> Li
   match request.action {
     :set(channels, setting, reach) => {
       (first, last) = find_run(list, request)
-      change_all(edit list, first, last, channels, setting, reach, used)
+      change_all(edit list, first, last, channels, :set(setting), reach, used)
     }
     :trace(channels, setting) => {
       at = find(list, request.first)
@@ -436,7 +436,7 @@ pub fn apply(edit list: List<Cue>, request: Edit, edit used: Set<Channel>) -> Li
     :clear(channels, reach) => {
       (first, last) = find_run(list, request)
       if not records_any(list, first, last, channels) { fail Refusal.not_recorded(channels) }
-      change_all(edit list, first, last, channels, none, reach, used)
+      change_all(edit list, first, last, channels, :remove, reach, used)
     }
     :insert(label) => {
       at = list.find_where(cue => cue.number >= request.first) else list.size
@@ -501,7 +501,7 @@ fn delete(
 
   // allow(slow-guard): checking that the channels rise costs less than sorting them did.
   additions =
-    change_all(edit list, first, last, cues.channels(list[first..last + 1]), none, reach, used)
+    change_all(edit list, first, last, cues.channels(list[first..last + 1]), :remove, reach, used)
   remove_empty(edit list, first, last)
   additions
 }
@@ -512,40 +512,40 @@ fn change_all(
   first: Size,
   last: Size,
   channels: Channels,
-  setting: Setting?,
+  change: Change,
   reach: Reach,
   used: Set<Channel>,
 ) -> List<Addition> {
   require first <= last < list.size
   proved require covers(used, list)
-  proved require if setting is some(:absolute(_)) {
+  proved require if change is :set(:absolute(_)) {
     every channel in channels { used.has(channel) }
   }
 
   claim covers(used, list)
   claim only_edits(old list, list, first, last, reach)
-  claim is_changed(old list, list, first, last, channels, setting, reach)
+  claim is_changed(old list, list, first, last, channels, change, reach)
   claim are_additions(result, old list, list, first, last, reach)
 
   var additions = List<Addition>()
   for done, channel in channels {
     invariant covers(used, list)
     invariant only_edits(old list, list, first, last, reach)
-    invariant is_changed(old list, list, first, last, channels[..done], setting, reach)
+    invariant is_changed(old list, list, first, last, channels[..done], change, reach)
     invariant are_additions(additions, old list, list, first, last, reach)
     invariant every addition in additions {
       every left in channels[done..] { addition.channel < left }
     }
 
     if used.has(channel) {
-      additions.append(change(edit list, first, last, channel, setting, reach))
+      additions.append(change_channel(edit list, first, last, channel, change, reach))
     }
   }
 
   additions
 }
 
-// Whether these channels have the setting, as far as it's meant to show, and the rest are as they
+// Whether these channels have the change, as far as it's meant to show, and the rest are as they
 // were.
 spec fn is_changed(
   before: [Cue],
@@ -553,7 +553,7 @@ spec fn is_changed(
   first: Int,
   last: Int,
   channels: [Channel],
-  setting: Setting?,
+  change: Change,
   reach: Reach,
 ) -> Bool {
   before.size == after.size and every i in 0..before.size {
@@ -561,10 +561,10 @@ spec fn is_changed(
       if channels.has(channel) {
         (not first <= i <= last
             or after[i].levels.has(channel)
-              == levels.records_after(before, first, i, channel, setting))
+              == levels.records_after(before, first, i, channel, change))
           and level_in(after, i, channel)
             == if reaches(before, first, last, i, channel, reach) {
-              levels.shown_after(before, first, i, channel, setting)
+              levels.shown_after(before, first, i, channel, change)
             } else {
               level_in(before, i, channel)
             }
@@ -624,18 +624,18 @@ fn remove_empty(edit list: List<Cue>, first: Size, last: Size) {
   list.remove_range(first, last + 1)
 }
 
-fn change(
+fn change_channel(
   edit list: List<Cue>,
   first: Size,
   last: Size,
   channel: Channel,
-  setting: Setting?,
+  change: Change,
   reach: Reach,
 ) -> List<Addition> {
   require first <= last < list.size
   claim are_additions(result, old list, list, first, last, reach)
 
-  held = levels.change(edit list, first, last, channel, setting, reach) else return []
+  held = levels.change_run(edit list, first, last, channel, change, reach) else return []
   cue = list[held]
   purpose: Purpose = if cue.is_block { :keep_block } else { :restore }
   [Addition { cue: cue.number, purpose, channel, level: cue.levels[channel] }]
@@ -737,7 +737,7 @@ fn trace_channel(
 
   first = levels.start_of_trace(list, at, channel, setting) else return []
   stops_short = not list[first].levels.has(channel) and levels.tracked_level(list, at, channel) != 0
-  additions = change(edit list, first, at, channel, setting, :tracking)
+  additions = change_channel(edit list, first, at, channel, :set(setting), :tracking)
   if not stops_short { return additions }
 
   cue = list[first]

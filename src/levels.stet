@@ -6,6 +6,9 @@ pub type Reach = tracking | cue_only
 pub type Offset = Int where -100 <= it <= 100 and it != 0
 pub type Setting = absolute(Level) | relative(Offset)
 
+// What's done to a channel in a run: it's given a setting, or the run's own levels are removed.
+pub type Change = set(Setting) | remove
+
 // What a setting makes of a level that a cue showed.
 pub spec fn new_level(setting: Setting, shown: Int) -> Int {
   match setting {
@@ -17,16 +20,10 @@ pub spec fn new_level(setting: Setting, shown: Int) -> Int {
 
 // What the cue at `at` should show, if a change to the run reaches it. Where the run's levels are
 // removed, the one from the cue before the run shows through.
-pub spec fn shown_after(
-  list: [Cue],
-  first: Int,
-  at: Int,
-  channel: Channel,
-  setting: Setting?,
-) -> Int {
-  match setting {
-    some(given) => new_level(given, level_in(list, at, channel))
-    none => level_in(list, first - 1, channel)
+pub spec fn shown_after(list: [Cue], first: Int, at: Int, channel: Channel, change: Change) -> Int {
+  match change {
+    :set(setting) => new_level(setting, level_in(list, at, channel))
+    :remove => level_in(list, first - 1, channel)
   }
 }
 
@@ -36,13 +33,13 @@ pub spec fn records_after(
   first: Int,
   at: Int,
   channel: Channel,
-  setting: Setting?,
+  change: Change,
 ) -> Bool {
   shown = level_in(list, at, channel)
   0 <= at < list.size
-    and setting is some(given)
+    and change is :set(setting)
     and (list[at].levels.has(channel)
-      or (at == first and (given is :absolute(_) or new_level(given, shown) != shown)))
+      or (at == first and (setting is :absolute(_) or new_level(setting, shown) != shown)))
 }
 
 // Whether a change to the channel in the run is meant to show in the cue at `other`.
@@ -75,21 +72,21 @@ pub spec fn same_headings(a: [Cue], b: [Cue]) -> Bool {
   }
 }
 
-// Applies a setting to the run, or with none, removes the levels that it records. Returns the
-// position of the later cue, if any, that was given a level so that it looks as it did.
-pub fn change(
+// Makes the change in the run, and stops it where it has to stop. Returns the position of the later
+// cue, if any, that was given a level so that it looks as it did.
+pub fn change_run(
   edit list: List<Cue>,
   first: Size,
   last: Size,
   channel: Channel,
-  setting: Setting?,
+  change: Change,
   reach: Reach,
 ) -> Size? {
   require first <= last < list.size
 
   claim same_headings(old list, list)
   claim every i in first..=last {
-    list[i].levels.has(channel) == records_after(old list, first, i, channel, setting)
+    list[i].levels.has(channel) == records_after(old list, first, i, channel, change)
   }
 
   // The new level shows exactly as far as it's meant to, and all else looks as it did.
@@ -97,7 +94,7 @@ pub fn change(
     every other: Channel {
       level_in(list, i, other)
         == if other == channel and reaches(old list, first, last, i, channel, reach) {
-          shown_after(old list, first, i, channel, setting)
+          shown_after(old list, first, i, channel, change)
         } else {
           level_in(old list, i, other)
         }
@@ -121,7 +118,7 @@ pub fn change(
 
   was = tracked_level(list, last, channel)
   end = end_of_reach(list, last, channel, reach)
-  rewrite_run(edit list, first, last, channel, setting)
+  rewrite_run(edit list, first, last, channel, change)
 
   is_exposed = end < list.size and not list[end].levels.has(channel)
   needs_level = is_exposed and tracked_level(list, last, channel) != was
@@ -135,7 +132,7 @@ pub fn change(
   }
 
   prove every i in first..=last {
-    level_in(list, i, channel) == shown_after(old list, first, i, channel, setting)
+    level_in(list, i, channel) == shown_after(old list, first, i, channel, change)
   }
 
   prove every i in last..end { level_in(old list, i, channel) == was }
@@ -152,29 +149,29 @@ pub fn change(
 }
 
 // Changes what the run's own cues record, and protects no later cue.
-fn rewrite_run(edit list: List<Cue>, first: Size, last: Size, channel: Channel, setting: Setting?) {
+fn rewrite_run(edit list: List<Cue>, first: Size, last: Size, channel: Channel, change: Change) {
   require first <= last < list.size
-  claim is_rewritten(old list, list, first, last + 1, channel, setting)
+  claim is_rewritten(old list, list, first, last + 1, channel, change)
   claim every i in first..=last {
-    level_in(list, i, channel) == shown_after(old list, first, i, channel, setting)
+    level_in(list, i, channel) == shown_after(old list, first, i, channel, change)
   }
 
   for at in first..last + 1 {
-    invariant is_rewritten(old list, list, first, at, channel, setting)
+    invariant is_rewritten(old list, list, first, at, channel, change)
     invariant level_in(list, first - 1, channel) == level_in(old list, first - 1, channel)
 
     // The cues that inherit the channel go on inheriting it.
     if at > first and not list[at].levels.has(channel) { continue }
 
-    match setting {
-      some(:absolute(level)) => list[at].levels[channel] = level
-      some(:relative(offset)) => {
+    match change {
+      :set(:absolute(level)) => list[at].levels[channel] = level
+      :set(:relative(offset)) => {
         // This is the cue's own level or one from before the run, so it hasn't been moved yet.
         shown = tracked_level(list, at, channel)
         level = shifted(shown, offset)
         if level != shown { list[at].levels[channel] = level }
       }
-      none => list[at].levels.swap_remove(channel)
+      :remove => list[at].levels.swap_remove(channel)
     }
   }
 }
@@ -186,14 +183,14 @@ spec fn is_rewritten(
   first: Int,
   end: Int,
   channel: Channel,
-  setting: Setting?,
+  change: Change,
 ) -> Bool {
   same_headings(before, after) and every i in 0..before.size {
     every other: Channel {
       if other == channel and first <= i < end {
-        after[i].levels.has(channel) == records_after(before, first, i, channel, setting)
+        after[i].levels.has(channel) == records_after(before, first, i, channel, change)
           and if after[i].levels.get(channel) is some(level) {
-            level == shown_after(before, first, i, channel, setting)
+            level == shown_after(before, first, i, channel, change)
           }
       } else {
         after[i].levels.get(other) == before[i].levels.get(other)

@@ -1,13 +1,13 @@
 import ./cue_file
 
 // Changes channel 1, and returns the revised list. Here a semicolon stands for a line break.
-fn changed(text: Str, at: Size, level: Level?, reach: Reach) -> Text {
-  changed_run(text, at, at, level.map(given => Setting.absolute(given)), reach)
+fn changed(text: Str, at: Size, level: Level, reach: Reach) -> Text {
+  changed_run(text, at, at, :set(:absolute(level)), reach)
 }
 
-fn changed_run(text: Str, first: Size, last: Size, setting: Setting?, reach: Reach) -> Text {
+fn changed_run(text: Str, first: Size, last: Size, change: Change, reach: Reach) -> Text {
   var list = cue_file.parse(text.replace(";", "\n"))
-  _ = change(edit list, first, last, 1, setting, reach)
+  _ = change_run(edit list, first, last, 1, change, reach)
   cue_file.write(list).lines().map(line => line.trim()).join("; ")
 }
 
@@ -27,7 +27,7 @@ test "a block keeps a channel off that was never set" {
 }
 
 test "a block keeps its look when an earlier level is removed" {
-  expect changed("cue 1; 1@50; cue 2; cue 3 block", 0, none, :tracking)
+  expect changed_run("cue 1; 1@50; cue 2; cue 3 block", 0, 0, :remove, :tracking)
     == "cue 1; cue 2; cue 3 block; 1 @ 50"
 }
 
@@ -58,21 +58,26 @@ test "a relative change moves a level once, however many cues inherit it" {
     "cue 1; 1@50; cue 2; cue 3 block; cue 4; cue 5",
     1,
     3,
-    :relative(10),
+    :set(:relative(10)),
     :cue_only,
   ) == "cue 1; 1 @ 50; cue 2; 1 @ 60; cue 3 block; cue 4; cue 5; 1 @ 50"
 }
 
 test "a relative change stops at 0 and 100, and leaves a blackout black" {
   list = "cue 1; 1@95; cue 2; 1@0; cue 3; cue 4; 1@5"
-  expect changed_run(list, 0, 3, :relative(10), :tracking)
+  expect changed_run(list, 0, 3, :set(:relative(10)), :tracking)
     == "cue 1; 1 @ 100; cue 2; 1 @ 0; cue 3; cue 4; 1 @ 15"
-  expect changed_run(list, 0, 3, :relative(-10), :tracking)
+  expect changed_run(list, 0, 3, :set(:relative(-10)), :tracking)
     == "cue 1; 1 @ 85; cue 2; 1 @ 0; cue 3; cue 4; 1 @ 0"
 }
 
 test "the first cue goes on inheriting a level that doesn't move" {
   start = each("cue 1", "cue 1; 1 @ 0", "cue 1; 1 @ 100")
-  expect changed_run("{start}; cue 2; cue 3; 1@40; cue 4 block", 1, 2, :relative(10), :tracking)
-    == "{start}; cue 2; cue 3; 1 @ 50; cue 4 block; 1 @ 40"
+  expect changed_run(
+    "{start}; cue 2; cue 3; 1@40; cue 4 block",
+    1,
+    2,
+    :set(:relative(10)),
+    :tracking,
+  ) == "{start}; cue 2; cue 3; 1 @ 50; cue 4 block; 1 @ 40"
 }
