@@ -32,126 +32,19 @@ pub fn apply(edit list: List<Cue>, request: Edit, edit used: Set<Channel>) -> Li
   claim in_order(list) and covers(used, list)
   claim succeeds == is_allowed(old list, request)
   claim if fails { identical(list, old list) }
-  claim if succeeds {
-    every at in 0..(old list).size {
-      if moved(old list, at, list, request) is some(now) {
-        is_kept(old list, at, list, now, request)
-      }
-    }
-  }
-
-  // The cues that are named get what was asked for, and nothing else.
-  claim if succeeds and request.action is not :delete(_) {
-    every at, cue in old list {
-      if names(request, cue) { is_edited(old list, at, list[at], request) }
-    }
-  }
-
-  // Tracking survives, since no cue in a run but the first gains a level of its own.
-  claim if succeeds and request.action is not :delete(_) {
-    every at, cue in old list {
-      if request.first < cue.number <= request.last {
-        every channel, _ in list[at].levels { cue.levels.has(channel) }
-      }
-    }
-  }
-
-  // In no cue does a relative change light a channel, or move one further than it was asked to.
-  claim if succeeds
-      and request.action is :set(_, :relative(offset), _) | :trace(_, :relative(offset)) {
-    only_nudges(old list, list, offset)
-  }
-
-  // Nor does it record or remove a level of a channel that's off in all the named cues.
-  claim if succeeds and request.action is :set(_, :relative(_), _) | :trace(_, :relative(_)) {
-    every channel: Channel {
-      if is_off(old list, request, channel) {
-        every at in 0..list.size {
-          list[at].levels.get(channel) == (old list)[at].levels.get(channel)
-        }
-      }
-    }
-  }
-
-  // From the named cue on, the show looks as it would after the same edit without a trace.
-  claim if succeeds and request.action is :trace(channels, setting) {
-    every at in 0..list.size {
-      if is_run(old list, at, at, request) {
-        every other in at..list.size {
-          every channel: Channel {
-            level_in(list, other, channel)
-              == level_after(old list, at, at, :set(channels, setting, :tracking), other, channel)
-          }
-        }
-      }
-    }
-  }
-
-  claim if succeeds and request.action is :trace(channels, _) {
-    every at in 0..list.size {
-      if is_run(old list, at, at, request) { is_confined(old list, list, at, channels) }
-    }
-  }
-
-  claim if succeeds and request.action is :insert(label) {
-    any at, cue in list { cue.number == request.first and is_new(list, at, label) }
-  }
-
-  claim if succeeds and request.action is :delete(_) {
-    every cue in list { not names(request, cue) }
-  }
-
-  // No other cue appears.
-  claim if succeeds {
-    match request.action {
-      :insert(_) => list.size == (old list).size + 1
-      :delete(_) => every first in 0..(old list).size {
-        every last in 0..(old list).size {
-          if is_run(old list, first, last, request) {
-            list.size == (old list).size - (last - first + 1)
-          }
-        }
-      }
-      else => list.size == (old list).size
-    }
-  }
-
-  // A set, a clear or a delete shows as far as it's meant to, and no further.
-  claim if succeeds {
-    every first in 0..(old list).size {
-      every last in 0..(old list).size {
-        if is_run(old list, first, last, request) {
-          is_carried(old list, list, first, last, request)
-        }
-      }
-    }
-  }
-
-  // Each level that's reported was added, either to a later cue that has to keep its look and
-  // wouldn't without it, or else to the cue where a block stopped a trace.
-  claim if succeeds {
-    every addition in result {
-      any at, cue in old list {
-        cue.number > request.last
-          and is_protected(cue, request)
-          and moved(old list, at, list, request) is some(now)
-          and is_needed(addition, old list, at, list, now)
-      }
-        or (request.action is :trace(_, setting) and any at, cue in old list {
-          names(request, cue) and is_start(addition, old list, list, at, setting)
-        })
-    }
-  }
-
-  // Every level that's added to another cue is reported, and just once.
-  claim if succeeds {
-    every at, cue in old list {
-      if not names(request, cue) and moved(old list, at, list, request) is some(now) {
-        is_reported(cue, list[now], result)
-      }
-    }
-  }
-
+  claim if succeeds { keeps_cues(old list, list, request) }
+  claim if succeeds { edits_named_cues(old list, list, request) }
+  claim if succeeds { keeps_tracking(old list, list, request) }
+  claim if succeeds { bounds_relative_change(old list, list, request) }
+  claim if succeeds { leaves_off_channels(old list, list, request) }
+  claim if succeeds { matches_untraced_edit(old list, list, request) }
+  claim if succeeds { confines_trace(old list, list, request) }
+  claim if succeeds { inserts_new_cue(list, request) }
+  claim if succeeds { deletes_named_cues(list, request) }
+  claim if succeeds { adds_no_other_cue(old list, list, request) }
+  claim if succeeds { carries_forward(old list, list, request) }
+  claim if succeeds { reports_only_needed_levels(old list, list, request, result) }
+  claim if succeeds { reports_every_added_level(old list, list, request, result) }
   claim if succeeds { has_rising_channels(result) }
 
   // Only an absolute level can bring a channel into use.

@@ -2,6 +2,171 @@
 // it judges.
 part of edits
 
+// An edit is refused exactly when this is false.
+spec fn is_allowed(list: [Cue], request: Edit) -> Bool {
+  has_both_ends = has_cue(list, request.first) and has_cue(list, request.last)
+  match request.action {
+    :clear(channels, _) => has_both_ends and any cue in list {
+      names(request, cue) and any channel in channels { cue.levels.has(channel) }
+    }
+    :insert(_) => not has_cue(list, request.first)
+    :set(_, _, _) | :trace(_, _) | :delete(_) | :block | :unblock => has_both_ends
+  }
+}
+
+// Every cue that isn't deleted is still there, with all that the edit has to leave.
+spec fn keeps_cues(before: [Cue], after: [Cue], request: Edit) -> Bool {
+  every at in 0..before.size {
+    if moved(before, at, after, request) is some(now) { is_kept(before, at, after, now, request) }
+  }
+}
+
+// The cues that are named get what was asked for, and nothing else.
+spec fn edits_named_cues(before: [Cue], after: [Cue], request: Edit) -> Bool {
+  request.action is :delete(_) or every at, cue in before {
+    if names(request, cue) {
+      at < after.size and is_edited(before, at, after[at], request)
+    }
+  }
+}
+
+// Tracking survives, since no cue in a run but the first gains a level of its own.
+spec fn keeps_tracking(before: [Cue], after: [Cue], request: Edit) -> Bool {
+  request.action is :delete(_) or every at, cue in before {
+    if request.first < cue.number <= request.last {
+      at < after.size and every channel, _ in after[at].levels { cue.levels.has(channel) }
+    }
+  }
+}
+
+// In no cue does a relative change light a channel, or move one further than it was asked to.
+spec fn bounds_relative_change(before: [Cue], after: [Cue], request: Edit) -> Bool {
+  if request.action is :set(_, :relative(offset), _) | :trace(_, :relative(offset)) {
+    only_nudges(before, after, offset)
+  }
+}
+
+// Nor does it record or remove a level of a channel that's off in all the named cues.
+spec fn leaves_off_channels(before: [Cue], after: [Cue], request: Edit) -> Bool {
+  if request.action is :set(_, :relative(_), _) | :trace(_, :relative(_)) {
+    before.size == after.size and every channel: Channel {
+      if is_off(before, request, channel) {
+        every at in 0..after.size {
+          after[at].levels.get(channel) == before[at].levels.get(channel)
+        }
+      }
+    }
+  }
+}
+
+// From the named cue on, the show looks as it would after the same edit without a trace.
+spec fn matches_untraced_edit(before: [Cue], after: [Cue], request: Edit) -> Bool {
+  if request.action is :trace(channels, setting) {
+    every at in 0..after.size {
+      if is_run(before, at, at, request) {
+        every other in at..after.size {
+          every channel: Channel {
+            level_in(after, other, channel)
+              == level_after(before, at, at, :set(channels, setting, :tracking), other, channel)
+          }
+        }
+      }
+    }
+  }
+}
+
+// A trace goes no further back than each channel's source, and touches no other channel.
+spec fn confines_trace(before: [Cue], after: [Cue], request: Edit) -> Bool {
+  if request.action is :trace(channels, _) {
+    every at in 0..after.size {
+      if is_run(before, at, at, request) { is_confined(before, after, at, channels) }
+    }
+  }
+}
+
+spec fn inserts_new_cue(after: [Cue], request: Edit) -> Bool {
+  if request.action is :insert(label) {
+    any at, cue in after { cue.number == request.first and is_new(after, at, label) }
+  }
+}
+
+spec fn deletes_named_cues(after: [Cue], request: Edit) -> Bool {
+  if request.action is :delete(_) {
+    every cue in after { not names(request, cue) }
+  }
+}
+
+spec fn adds_no_other_cue(before: [Cue], after: [Cue], request: Edit) -> Bool {
+  match request.action {
+    :insert(_) => after.size == before.size + 1
+    :delete(_) => every first in 0..before.size {
+      every last in 0..before.size {
+        if is_run(before, first, last, request) { after.size == before.size - (last - first + 1) }
+      }
+    }
+    else => after.size == before.size
+  }
+}
+
+// A set, a clear or a delete shows as far as it's meant to, and no further.
+spec fn carries_forward(before: [Cue], after: [Cue], request: Edit) -> Bool {
+  every first in 0..before.size {
+    every last in 0..before.size {
+      if is_run(before, first, last, request) { is_carried(before, after, first, last, request) }
+    }
+  }
+}
+
+// Each level that's reported was added, either to a later cue that has to keep its look and
+// wouldn't without it, or else to the cue where a block stopped a trace.
+spec fn reports_only_needed_levels(
+  before: [Cue],
+  after: [Cue],
+  request: Edit,
+  additions: [Addition],
+) -> Bool {
+  every addition in additions {
+    any at, cue in before {
+      cue.number > request.last
+        and is_protected(cue, request)
+        and moved(before, at, after, request) is some(now)
+        and is_needed(addition, before, at, after, now)
+    }
+      or (request.action is :trace(_, setting) and any at, cue in before {
+        names(request, cue) and is_start(addition, before, after, at, setting)
+      })
+  }
+}
+
+// Every level that's added to another cue is reported.
+spec fn reports_every_added_level(
+  before: [Cue],
+  after: [Cue],
+  request: Edit,
+  additions: [Addition],
+) -> Bool {
+  every at, cue in before {
+    if not names(request, cue) and moved(before, at, after, request) is some(now) {
+      0 <= now < after.size and is_reported(cue, after[now], additions)
+    }
+  }
+}
+
+// Each is reported just once, in order of channel. A channel only comes twice if its trace starts
+// after one block and ends at another.
+spec fn has_rising_channels(additions: [Addition]) -> Bool {
+  every later in 0..additions.size {
+    every earlier in 0..later {
+      additions[earlier].channel < additions[later].channel
+        or (additions[earlier].channel == additions[later].channel
+          and additions[earlier].purpose is :start_after_block
+          and additions[later].purpose is :keep_block)
+    }
+  }
+}
+
+// The rest of this file defines the terms that the promises above use.
+
 pub spec fn names(request: Edit, cue: Cue) -> Bool { request.first <= cue.number <= request.last }
 
 // Whether the edit has to leave this cue looking as it did.
@@ -209,18 +374,6 @@ spec fn is_reported(was: Cue, now: Cue, additions: [Addition]) -> Bool {
   }
 }
 
-// A channel only comes twice if its trace starts after one block and ends at another.
-spec fn has_rising_channels(additions: [Addition]) -> Bool {
-  every later in 0..additions.size {
-    every earlier in 0..later {
-      additions[earlier].channel < additions[later].channel
-        or (additions[earlier].channel == additions[later].channel
-          and additions[earlier].purpose is :start_after_block
-          and additions[later].purpose is :keep_block)
-    }
-  }
-}
-
 // Whether a trace from the cue at `at` has left alone the channels that it doesn't name, the cues
 // before each channel's source, the earlier cues where it's off, and every level that another cue
 // records, but for the source's.
@@ -257,15 +410,4 @@ spec fn is_off(list: [Cue], request: Edit, channel: Channel) -> Bool {
 
 spec fn has_cue(list: [Cue], number: CueNumber) -> Bool {
   any cue in list { cue.number == number }
-}
-
-spec fn is_allowed(list: [Cue], request: Edit) -> Bool {
-  has_both_ends = has_cue(list, request.first) and has_cue(list, request.last)
-  match request.action {
-    :clear(channels, _) => has_both_ends and any cue in list {
-      names(request, cue) and any channel in channels { cue.levels.has(channel) }
-    }
-    :insert(_) => not has_cue(list, request.first)
-    :set(_, _, _) | :trace(_, _) | :delete(_) | :block | :unblock => has_both_ends
-  }
 }
