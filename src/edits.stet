@@ -26,6 +26,10 @@ pub type Purpose = keep_block | restore | start_after_block
 // to the cue after a block, so that the block does.
 pub data Addition { cue: CueNumber, purpose: Purpose, channel: Channel, level: Level }
 
+// How each of an edit's channels is changed: in the named run, or from its source on.
+type Method = direct(Change, Reach) | traced(Setting)
+
+// Makes the edit, and returns the levels that it had to add to protect other cues.
 // `used` has every channel that the list records, so an edit needn't search the cues for any other.
 pub fn apply(edit list: List<Cue>, request: Edit, edit used: Set<Channel>) -> List<Addition> {
   proved require in_order(list), covers(used, list)
@@ -55,16 +59,16 @@ pub fn apply(edit list: List<Cue>, request: Edit, edit used: Set<Channel>) -> Li
   match request.action {
     :set(channels, setting, reach) => {
       (first, last) = find_run(list, request)
-      change_all(edit list, first, last, channels, :set(setting), reach, used)
+      change_all(edit list, first, last, channels, :direct(:set(setting), reach), used)
     }
     :trace(channels, setting) => {
       at = find(list, request.first)
-      trace_all(edit list, at, channels, setting, used)
+      change_all(edit list, at, at, channels, :traced(setting), used)
     }
     :clear(channels, reach) => {
       (first, last) = find_run(list, request)
       if not records_any(list, first, last, channels) { fail Refusal.not_recorded(channels) }
-      change_all(edit list, first, last, channels, :remove, reach, used)
+      change_all(edit list, first, last, channels, :direct(:remove, reach), used)
     }
     :insert(label) => {
       at = list.find_where(cue => cue.number >= request.first) else list.size
@@ -127,49 +131,11 @@ fn delete(
   require first <= last < list.size
   proved require covers(used, list)
 
+  recorded = cues.channels(list[first..last + 1])
+
   // allow(slow-guard): checking that the channels rise costs less than sorting them did.
-  additions =
-    change_all(edit list, first, last, cues.channels(list[first..last + 1]), :remove, reach, used)
+  additions = change_all(edit list, first, last, recorded, :direct(:remove, reach), used)
   remove_empty(edit list, first, last)
-  additions
-}
-
-// Changing one channel leaves the others alone, so each is changed as if it were the only one.
-fn change_all(
-  edit list: List<Cue>,
-  first: Size,
-  last: Size,
-  channels: Channels,
-  change: Change,
-  reach: Reach,
-  used: Set<Channel>,
-) -> List<Addition> {
-  require first <= last < list.size
-  proved require covers(used, list)
-  proved require if change is :set(:absolute(_)) {
-    every channel in channels { used.has(channel) }
-  }
-
-  claim covers(used, list)
-  claim only_edits(old list, list, first, last, reach)
-  claim is_changed(old list, list, first, last, channels, change, reach)
-  claim are_additions(result, old list, list, first, last, reach)
-
-  var additions = List<Addition>()
-  for done, channel in channels {
-    invariant covers(used, list)
-    invariant only_edits(old list, list, first, last, reach)
-    invariant is_changed(old list, list, first, last, channels[..done], change, reach)
-    invariant are_additions(additions, old list, list, first, last, reach)
-    invariant every addition in additions {
-      every left in channels[done..] { addition.channel < left }
-    }
-
-    if used.has(channel) {
-      additions.append(change_channel(edit list, first, last, channel, change, reach))
-    }
-  }
-
   additions
 }
 
@@ -189,6 +155,54 @@ fn remove_empty(edit list: List<Cue>, first: Size, last: Size) {
   list.remove_range(first, last + 1)
 }
 
+// Changing one channel leaves the others alone, so each is changed as if it were the only one.
+fn change_all(
+  edit list: List<Cue>,
+  first: Size,
+  last: Size,
+  channels: Channels,
+  method: Method,
+  used: Set<Channel>,
+) -> List<Addition> {
+  require first <= last < list.size
+  proved require covers(used, list), can_skip_unused(used, channels, method)
+  claim covers(used, list)
+  claim is_done(old list, list, first, last, channels, method)
+  claim are_reported(result, old list, list, first, last, method)
+  claim if method is :traced(:relative(offset)) { only_nudges(old list, list, offset) } by {
+    trace_only_nudges(old list, list, first, last, channels, method)
+  }
+
+  var additions = List<Addition>()
+  for done, channel in channels {
+    invariant covers(used, list)
+    invariant is_done(old list, list, first, last, channels[..done], method)
+    invariant are_reported(additions, old list, list, first, last, method)
+    invariant every addition in additions {
+      every left in channels[done..] { addition.channel < left }
+    }
+
+    if not used.has(channel) {
+      proof unused_is_done(list, first, last, channel, method)
+      proof next_is_done(old list, list, list, first, last, channels, done, method)
+      continue
+    }
+
+    spec so_far = list
+    added = match method {
+      :direct(change, reach) => change_channel(edit list, first, last, channel, change, reach)
+      :traced(setting) => trace_channel(edit list, last, channel, setting)
+    }
+
+    proof next_is_done(old list, so_far, list, first, last, channels, done, method)
+    proof next_is_reported(old list, so_far, list, first, last, channel, method, additions, added)
+    additions.append(added)
+  }
+
+  additions
+}
+
+// Changes one channel in the run, and reports any level that a later cue needed to keep its look.
 fn change_channel(
   edit list: List<Cue>,
   first: Size,
@@ -198,46 +212,15 @@ fn change_channel(
   reach: Reach,
 ) -> List<Addition> {
   require first <= last < list.size
+  claim only_edits(old list, list, first, last, reach)
+  claim is_changed(old list, list, first, last, [channel], change, reach)
   claim are_additions(result, old list, list, first, last, reach)
+  claim every addition in result { addition.channel == channel }
 
   held = levels.change_run(edit list, first, last, channel, change, reach) else return []
   cue = list[held]
   purpose: Purpose = if cue.is_block { :keep_block } else { :restore }
   [Addition { cue: cue.number, purpose, channel, level: cue.levels[channel] }]
-}
-
-// Each channel has its own source, and tracing one leaves the others alone.
-fn trace_all(
-  edit list: List<Cue>,
-  at: Size,
-  channels: Channels,
-  setting: Setting,
-  used: Set<Channel>,
-) -> List<Addition> {
-  require at < list.size
-  proved require covers(used, list)
-  proved require if setting is :absolute(_) {
-    every channel in channels { used.has(channel) }
-  }
-
-  claim covers(used, list)
-  claim is_traced(old list, list, at, channels, setting)
-  claim are_traced_additions(result, old list, list, at, setting)
-  claim if setting is :relative(offset) { only_nudges(old list, list, offset) }
-
-  var additions = List<Addition>()
-  for done, channel in channels {
-    invariant covers(used, list)
-    invariant is_traced(old list, list, at, channels[..done], setting)
-    invariant are_traced_additions(additions, old list, list, at, setting)
-    invariant every addition in additions {
-      every left in channels[done..] { addition.channel < left }
-    }
-
-    additions.append(trace_channel(edit list, at, channel, setting, used))
-  }
-
-  additions
 }
 
 // A trace is an ordinary change to the run from where it starts to the cue at `at`.
@@ -246,16 +229,11 @@ fn trace_channel(
   at: Size,
   channel: Channel,
   setting: Setting,
-  used: Set<Channel>,
 ) -> List<Addition> {
   require at < list.size
-  proved require covers(used, list), used.has(channel) or setting is :relative(_)
-  claim covers(used, list)
   claim is_traced(old list, list, at, [channel], setting)
   claim are_traced_additions(result, old list, list, at, setting)
   claim every addition in result { addition.channel == channel }
-
-  if not used.has(channel) { return [] }
 
   first = levels.start_of_trace(list, at, channel, setting) else return []
   stops_short = not list[first].levels.has(channel) and levels.tracked_level(list, at, channel) != 0

@@ -1,6 +1,44 @@
 // What the helpers of `apply` have done so far. These terms only serve to prove its promises.
 part of edits
 
+// Only an absolute level does anything to a channel that no cue records.
+spec fn can_skip_unused(used: Set<Channel>, channels: [Channel], method: Method) -> Bool {
+  if method is :direct(:set(:absolute(_)), _) | :traced(:absolute(_)) {
+    every channel in channels { used.has(channel) }
+  }
+}
+
+// Whether just these channels have been changed.
+spec fn is_done(
+  before: [Cue],
+  after: [Cue],
+  first: Int,
+  last: Int,
+  channels: [Channel],
+  method: Method,
+) -> Bool {
+  match method {
+    :direct(change, reach) => only_edits(before, after, first, last, reach)
+      and is_changed(before, after, first, last, channels, change, reach)
+    :traced(setting) => is_traced(before, after, last, channels, setting)
+  }
+}
+
+// Whether these are the levels that the changes have added to other cues.
+spec fn are_reported(
+  additions: [Addition],
+  before: [Cue],
+  after: [Cue],
+  first: Int,
+  last: Int,
+  method: Method,
+) -> Bool {
+  match method {
+    :direct(_, reach) => are_additions(additions, before, after, first, last, reach)
+    :traced(setting) => are_traced_additions(additions, before, after, last, setting)
+  }
+}
+
 // Whether these channels have the change, as far as it's meant to show, and the rest are as they
 // were.
 spec fn is_changed(
@@ -105,4 +143,71 @@ spec fn are_traced_additions(
         or (addition.purpose is :keep_block
           and any i in at + 1..before.size { is_needed(addition, before, i, after, i) })
     }
+}
+
+// A channel that no cue records is off in all of them, so it's as it should be already.
+proof fn unused_is_done(list: [Cue], first: Int, last: Int, channel: Channel, method: Method) {
+  require 0 <= first <= last < list.size
+  require every cue in list { not cue.levels.has(channel) }
+  require method is not :direct(:set(:absolute(_)), _) | :traced(:absolute(_))
+  claim is_done(list, list, first, last, [channel], method) by { cases method }
+
+  prove every i in -1..list.size { level_in(list, i, channel) == 0 }
+}
+
+// A change to the next channel leaves the earlier ones as they were.
+proof fn next_is_done(
+  before: [Cue],
+  so_far: [Cue],
+  after: [Cue],
+  first: Int,
+  last: Int,
+  channels: [Channel],
+  done: Int,
+  method: Method,
+) {
+  require 0 <= first <= last < before.size, 0 <= done < channels.size
+  require not channels[..done].has(channels[done])
+  require is_done(before, so_far, first, last, channels[..done], method)
+  require is_done(so_far, after, first, last, [channels[done]], method)
+  claim is_done(before, after, first, last, channels[..done + 1], method) by { cases method }
+}
+
+// So the levels that were added for them are still needed.
+proof fn next_is_reported(
+  before: [Cue],
+  so_far: [Cue],
+  after: [Cue],
+  first: Int,
+  last: Int,
+  channel: Channel,
+  method: Method,
+  additions: [Addition],
+  added: [Addition],
+) {
+  require 0 <= first <= last < before.size
+  require levels.same_headings(before, so_far)
+  require every i in 0..before.size {
+    so_far[i].levels.get(channel) == before[i].levels.get(channel)
+      and level_in(so_far, i, channel) == level_in(before, i, channel)
+  }
+
+  require is_done(so_far, after, first, last, [channel], method)
+  require are_reported(additions, before, so_far, first, last, method)
+  require are_reported(added, so_far, after, first, last, method)
+  require every addition in additions { addition.channel < channel }
+  require every addition in added { addition.channel == channel }
+  claim are_reported(additions + added, before, after, first, last, method) by { cases method }
+}
+
+proof fn trace_only_nudges(
+  before: [Cue],
+  after: [Cue],
+  first: Int,
+  last: Int,
+  channels: [Channel],
+  method: Method,
+) {
+  require is_done(before, after, first, last, channels, method)
+  claim if method is :traced(:relative(offset)) { only_nudges(before, after, offset) }
 }
