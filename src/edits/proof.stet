@@ -150,9 +150,7 @@ proof fn unused_is_done(list: [Cue], first: Int, last: Int, channel: Channel, me
   require 0 <= first <= last < list.size
   require every cue in list { not cue.levels.has(channel) }
   require method is not :direct(:set(:absolute(_)), _) | :traced(:absolute(_))
-  claim is_done(list, list, first, last, [channel], method) by { cases method }
-
-  prove every i in -1..list.size { level_in(list, i, channel) == 0 }
+  claim is_done(list, list, first, last, [channel], method)
 }
 
 // A change to the next channel leaves the earlier ones as they were.
@@ -170,7 +168,7 @@ proof fn next_is_done(
   require not channels[..done].has(channels[done])
   require is_done(before, so_far, first, last, channels[..done], method)
   require is_done(so_far, after, first, last, [channels[done]], method)
-  claim is_done(before, after, first, last, channels[..done + 1], method) by { cases method }
+  claim is_done(before, after, first, last, channels[..done + 1], method)
 }
 
 // So the levels that were added for them are still needed.
@@ -197,7 +195,7 @@ proof fn next_is_reported(
   require are_reported(added, so_far, after, first, last, method)
   require every addition in additions { addition.channel < channel }
   require every addition in added { addition.channel == channel }
-  claim are_reported(additions + added, before, after, first, last, method) by { cases method }
+  claim are_reported(additions + added, before, after, first, last, method)
 }
 
 proof fn trace_only_nudges(
