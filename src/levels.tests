@@ -1,14 +1,14 @@
-import ./cue_file
+import ./shorthand { read_list, write_list }
 
-// Changes channel 1, and returns the revised list. Here a semicolon stands for a line break.
+// Changes channel 1, and returns the revised list.
 fn changed(text: Str, at: Size, level: Level, reach: Reach) -> Text {
   changed_run(text, at, at, :set(:absolute(level)), reach)
 }
 
 fn changed_run(text: Str, first: Size, last: Size, change: Change, reach: Reach) -> Text {
-  var list = cue_file.parse(text.replace(";", "\n"))
+  var list = read_list(text)
   _ = change_run(edit list, first, last, 1, change, reach)
-  cue_file.write(list).lines().map(line => line.trim()).join("; ")
+  write_list(list)
 }
 
 test "an ordinary edit stops at the channel's next recorded level" {

@@ -1,10 +1,9 @@
-import ./cue_file
 import ./edit_file
+import ./shorthand { expand, read_list }
 
-// Here a semicolon stands for a line break.
 fn summarize(list: Str, edits: Str) -> Text {
-  original = cue_file.parse(list.replace(";", "\n"))
-  revised = revision.revise(original, edit_file.parse(edits.replace(";", "\n")))
+  original = read_list(list)
+  revised = revision.revise(original, edit_file.parse(expand(edits)))
   var bytes = List<u8>()
   write(original, revised, piece => bytes.extend(piece))
   bytes.utf8_lossy()

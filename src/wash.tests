@@ -1,13 +1,14 @@
 // Runs the real main on lists of channels, runs of cues and relative levels.
 import server/scenarios { CommandResult, run_command }
 import ./main
+import ./shorthand { expand }
 
 // In the two files, a semicolon stands for a line break.
 pub fn expect_run(list: Str, edits: Str, expected: CommandResult) {
   scenarios.run(
     main.main,
     autostart: false,
-    files: [("show", list.replace(";", "\n")), ("notes", edits.replace(";", "\n"))],
+    files: [("show", expand(list)), ("notes", expand(edits))],
     () => { expect run_command("show notes") == expected },
   )
 }
