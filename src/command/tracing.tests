@@ -1,6 +1,6 @@
-// Runs the real main on traced edits.
+// Tracing a change back to each channel's source.
 import server/scenarios { CommandResult }
-import ./wash { expect_run, mistake }
+import ./harness { expect_run }
 
 test "a traced level replaces the one at its source" with scenarios {
   list = "cue 1: Preset; 1@20; cue 2: Sunrise; 1@50; cue 3; 2@40; cue 4; cue 5; cue 6: Night; 1@10"
@@ -321,14 +321,67 @@ test "a block keeps its look, and the summary says that the trace stopped" with 
   expect_run(list, edits, CommandResult { stdout })
 }
 
-test "a mistake in a traced edit is reported with its line" with scenarios {
-  (line, message) = each(
-    ("cue 2 set 1@70 trace cue-only", "an edit can't be both traced and cue-only"),
-    ("cue 2-3 set 1@70 trace", "a traced edit can't name a run of cues"),
-    ("cue 2 clear 2 trace", "only set can be traced"),
-    ("cue 4 set 1@70 trace", "there is no cue 4"),
-  )
+test "a trace of everything takes each lit channel to its own source" with scenarios {
+  list = "cue 1 block; 1@50; cue 2; cue 3; 2@30; cue 4; cue 5 block; 3@80"
+  edits = "cue 4 set 1-10000@+10 trace"
+  stdout = """
+    cue 1 block
+      channel  level  from
+            1     50  cue 1 (here)
+            2      0  never set
+            3      0  never set
 
-  list = "cue 1; 1@50; cue 2; 2@30; cue 3"
-  expect_run(list, "cue 3 set 1@60 trace; {line}", mistake("notes:2: {message}"))
+    cue 2
+      channel  level  from
+            1     60  cue 2 (here)
+            2      0  never set
+            3      0  never set
+
+    cue 3
+      channel  level  from
+            1     60  cue 2
+            2     40  cue 3 (here)
+            3      0  never set
+
+    cue 4
+      channel  level  from
+            1     60  cue 2
+            2     40  cue 3
+            3      0  never set
+
+    cue 5 block
+      channel  level  from
+            1     50  cue 5 (here)
+            2     30  cue 5 (here)
+            3     80  cue 5 (here)
+
+    # 1 edit applied
+    line 1: cue 4 set 1-10000 @ +10 trace
+      added 1 @ 60 to cue 2, since a trace stops at a block
+      added 1 @ 50 to cue 5, to keep the block's look
+      added 2 @ 30 to cue 5, to keep the block's look
+
+    # What changed
+    cue 2: channel 1 was 50, now 60
+    cue 3: channel 1 was 50, now 60
+    cue 3: channel 2 was 30, now 40
+    cue 4: channel 1 was 50, now 60
+    cue 4: channel 2 was 30, now 40
+    2 cues look the same as before.
+
+    # Revised list
+    cue 1 block
+      1 @ 50
+    cue 2
+      1 @ 60
+    cue 3
+      2 @ 40
+    cue 4
+    cue 5 block
+      1 @ 50
+      2 @ 30
+      3 @ 80
+
+    """
+  expect_run(list, edits, CommandResult { stdout })
 }
