@@ -70,3 +70,12 @@ test "a mistake in a traced edit is reported with its line" with scenarios {
   list = "cue 1; 1@50; cue 2; 2@30; cue 3"
   expect_run(list, "cue 3 set 1@60 trace; {line}", mistake("notes:2: {message}"))
 }
+
+test "an edit that has what it can't is refused by its line" with scenarios {
+  (edits, message) = each(
+    ("# Notes; cue 2-2 set 1@70 trace", "notes:2: a traced edit can't name a run of cues"),
+    ("cue 1-2 block cue-only: Storm", "notes:1: only set, clear and delete can be cue-only"),
+  )
+
+  expect_run("cue 1; 1@50; cue 2", edits, mistake(message))
+}

@@ -167,3 +167,23 @@ test "deleting a run adds only the levels that are needed once it's all gone" wi
     """
   expect_run(list, edits, CommandResult { stdout })
 }
+
+test "deleting every cue leaves an empty list" with scenarios {
+  list = "cue 1 block; 1@50; cue 2"
+  edits = "cue 1-2 delete cue-only"
+  stdout = """
+    There are no cues.
+
+    # 1 edit applied
+    line 1: cue 1-2 delete cue-only
+
+    # What changed
+    cue 1: deleted
+    cue 2: deleted
+    0 cues look the same as before.
+
+    # Revised list
+
+    """
+  expect_run(list, edits, CommandResult { stdout })
+}

@@ -51,6 +51,13 @@ test "an input is never overwritten" with scenarios {
   })
 }
 
+test "an --out that names an input is reported before a mistake in the edits" with scenarios {
+  with_tool(() => {
+    write_file("bad", "cue 9 block\n")
+    expect run_command("show bad --out show") == refused_as_input
+  })
+}
+
 test "my comment survives --force with another spelling of my cue list" with scenarios {
   cues = "# my notes\ncue 1\n  1 @ 50\n"
   with_tool(() => {

@@ -385,3 +385,61 @@ test "a trace of everything takes each lit channel to its own source" with scena
     """
   expect_run(list, edits, CommandResult { stdout })
 }
+
+test "a block stops a trace from a later cue, but not one from itself" with scenarios {
+  list = "cue 1; 1@50; 2@30; cue 2; cue 3 block; cue 4; cue 5"
+  edits = "cue 5 set 1@70 trace; cue 3 set 2@+10 trace"
+  stdout = """
+    cue 1
+      channel  level  from
+            1     50  cue 1 (here)
+            2     40  cue 1 (here)
+
+    cue 2
+      channel  level  from
+            1     50  cue 1
+            2     40  cue 1
+
+    cue 3 block
+      channel  level  from
+            1     50  cue 1
+            2     40  cue 1
+
+    cue 4
+      channel  level  from
+            1     70  cue 4 (here)
+            2     40  cue 1
+
+    cue 5
+      channel  level  from
+            1     70  cue 4
+            2     40  cue 1
+
+    # 2 edits applied
+    line 1: cue 5 set 1 @ 70 trace
+      added 1 @ 70 to cue 4, since a trace stops at a block
+    line 2: cue 3 set 2 @ +10 trace
+
+    # What changed
+    cue 1: channel 2 was 30, now 40
+    cue 2: channel 2 was 30, now 40
+    cue 3: channel 2 was 30, now 40
+    cue 4: channel 1 was 50, now 70
+    cue 4: channel 2 was 30, now 40
+    cue 5: channel 1 was 50, now 70
+    cue 5: channel 2 was 30, now 40
+    0 cues look the same as before.
+
+    # Revised list
+    cue 1
+      1 @ 50
+      2 @ 40
+    cue 2
+    cue 3 block
+    cue 4
+      1 @ 70
+    cue 5
+
+    """
+  expect_run(list, edits, CommandResult { stdout })
+}
