@@ -1,6 +1,7 @@
 #!/bin/sh
 # Traces the longest list that's allowed, 10,000 channels, back through nearly 200 cues.
 set -eu
+. "$(dirname "$0")/helpers.sh"
 
 # Half of the channels come on before the block at cue 50, and half after it.
 awk 'BEGIN {
@@ -21,9 +22,7 @@ awk 'BEGIN {
   }
   print "51 cues look the same as before."
 }' > expected
-sed '1,/^# What changed$/d' shown | diff expected -
+expect_changes shown expected
 test "$(grep -c ' @ 60 to cue 51, since a trace stops at a block$' shown)" = 5000
 
-levels=$(awk '/^cue/ { cue = $2; next } { print cue, $3 }' revised | uniq -c |
-  awk '{ printf "%s:%s@%s ", $2, $1, $3 }')
-test "$levels" = '1:5000@50 51:5000@60 100:5000@100 200:5000@50 200:5000@95 '
+test "$(levels_by_cue revised)" = '1:5000@50 51:5000@60 100:5000@100 200:5000@50 200:5000@95 '

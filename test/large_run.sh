@@ -1,6 +1,7 @@
 #!/bin/sh
 # Edits the longest list that's allowed, 10,000 channels, through a run of nearly 200 cues.
 set -eu
+. "$(dirname "$0")/helpers.sh"
 
 # Cue 100 is a blackout, and cues 50 and 200 are blocks.
 awk 'BEGIN {
@@ -20,14 +21,9 @@ awk 'BEGIN {
   for (cue = 150; cue < 200; cue++) print "cue " cue ": channels 1-5000 were 95, now 100"
   print "52 cues look the same as before."
 }' > expected
-sed '1,/^# What changed$/d' shown | diff expected -
+expect_changes shown expected
 
 # Of the run, only its first cue gains levels.
-levels_by_cue() {
-  awk '/^cue/ { cue = $2; next } { print cue, $3 }' "$1" | uniq -c |
-    awk '{ printf "%s:%s@%s ", $2, $1, $3 }'
-}
-
 test "$(levels_by_cue revised)" = '1:10000@50 2:10000@60 100:10000@0 150:5000@100 200:5000@95 '
 
 echo 'cue 2-199 delete' > edits
