@@ -7,6 +7,7 @@ import ./cue_file
 import ./cues { Cue }
 import ./edit_file
 import ./revision { Revision }
+import ./saving { Inputs }
 import ./sheet
 import ./summary
 import ./syntax { Mistake }
@@ -21,7 +22,7 @@ data Options {
 
 Options is cli.Cli { cues as "CUES", edits as "EDITS", out as "-o --out FILE" }
 
-type Failure = bad_file(name: Text, Mistake) | out_is_input | out_exists(name: Text)
+type BadFile { name: Text, mistake: Mistake }
 
 spec fn are_inputs_accepted(options: Options) -> Bool {
   cue_file.parse returned _ and (options.edits is none or revision.revise returned _)
@@ -57,9 +58,10 @@ spec fn is_output(path: Path, options: Options) -> Bool {
     and after revision.revise returned _ { is_no_input(path, options) }
 }
 
-// Finding nothing there won't do, since another run may be about to save.
-spec fn is_no_place_for_a_file(out: cli.File) -> Bool {
-  is_stream(out) returned true
+// Whether --out was found to be a stream, or something else that's no ordinary file, such as a
+// pipe. Finding nothing there won't do, since another run may be about to save.
+spec fn is_stream_or_special_file(out: cli.File) -> Bool {
+  saving.is_stream(out) returned true
     or (last io.stat(path) returned some(stat) and path == out.path() and stat.kind is not :file)
 }
 
@@ -76,7 +78,7 @@ fn run(options: Options) {
 
   // Without --force, a save that could replace a file only goes to a stream, a pipe or the like.
   claim before io.save_or_print(_, _) {
-    options.force or (options.out is some(out) and is_no_place_for_a_file(out))
+    options.force or (options.out is some(out) and is_stream_or_special_file(out))
   }
 
   // Nothing is saved or printed until both files are accepted.
@@ -101,23 +103,25 @@ fn run(options: Options) {
   claim before sheet.write(list, _) { is_final(list, options) }
   claim before cue_file.write(list) { is_final(list, options) }
 
-  var opened = List<io.File>()
-  if options.out is some(out) { refuse_input(out.path(), options, opened) }
+  var inputs = Inputs.new(options.cues, options.edits)
+  if options.out is some(out) { saving.check_before_reading(out, inputs) }
 
-  original = cue_file.parse(read_input(options.cues, edit opened)) catch Mistake(mistake) {
-    fail Failure.bad_file("{options.cues}", mistake)
+  original = cue_file.parse(inputs.read(options.cues)) catch Mistake(mistake) {
+    fail BadFile { name: "{options.cues}", mistake }
   }
 
   var revised = Revision { list: original, applied: [] }
   if options.edits is some(file) {
-    text = read_input(file, edit opened)
+    text = inputs.read(file)
     revised = revision.revise(original, edit_file.parse(text)) catch Mistake(mistake) {
-      fail Failure.bad_file("{file}", mistake)
+      fail BadFile { name: "{file}", mistake }
     }
   }
 
   // This comes before the printing, since a reader such as `head` can end the program.
-  if options.out is some(out) { save(out, cue_file.write(revised.list), options, opened) }
+  if options.out is some(out) {
+    saving.save(out, cue_file.write(revised.list), inputs, options.force)
+  }
 
   io.with_stdout(add => {
     sheet.write(revised.list, add)
@@ -127,59 +131,6 @@ fn run(options: Options) {
     summary.write(original, revised, add)
     if options.out is none { add("\n# Revised list\n{cue_file.write(revised.list)}") }
   })
-}
-
-// An ordinary file is kept open, so that it's still known if it loses its name. Were it closed and
-// removed, a new file could be given its identity.
-fn read_input(file: cli.File, edit opened: List<io.File>) -> Text {
-  if io.stat(file.path())?.kind == :file { opened.push(io.open(file.path())) }
-  io.read_text(file.path())
-}
-
-fn save(out: cli.File, text: Str, options: Options, opened: [io.File]) {
-  refuse_input(out.path(), options, opened)
-
-  if not options.force and not is_stream(out) {
-    stat = io.stat(out.path()) else return save_new(out, text)
-    if stat.kind is :file { fail Failure.out_exists("{out}") }
-  }
-
-  io.save_or_print(out.path(), add => {
-    // By now the save has followed any links, so one that's made later can't redirect it.
-    refuse_input(out.path(), options, opened)
-    add(text)
-  })
-}
-
-// Another program may still take the name first. A link counts as taken, so this saves to the name
-// that it leads to.
-fn save_new(out: cli.File, text: Str) {
-  io.save_new(file_details.resolve_link(out.path()), text) catch io.Error { reason: :exists, .. } {
-    fail Failure.out_exists("{out}")
-  }
-}
-
-// An input is a file that has been read, or whichever one has an input's name now.
-fn refuse_input(out: Path, options: Options, opened: [io.File]) {
-  is_input = io.is_same_file(out, options.cues.path())
-    or (options.edits is some(edits) and io.is_same_file(out, edits.path()))
-    or (io.stat(out) is some(stat) and opened.any(file => file.stat().is_same_file(stat)))
-
-  if is_input { fail Failure.out_is_input }
-}
-
-// /dev/stdout and its like look like ordinary files once the shell has sent them to one. But a save
-// writes to the stream, and replaces nothing.
-fn is_stream(out: cli.File) -> Bool {
-  if is_stream_name(out.text()) { return true }
-
-  is_link = io.stat_no_follow(out.path()) is some(stat) and stat.kind is :link
-  is_link and is_stream_name(file_details.link_target(out.path()))
-}
-
-fn is_stream_name(name: [u8]) -> Bool {
-  descriptor = name.strip_prefix("/dev/fd/") else name.strip_prefix("/proc/self/fd/")
-  name is "/dev/stdout" | "/dev/stderr" or descriptor?.parse_digits(10) is not none
 }
 
 // Prints the message on standard error, with any control characters escaped, and returns the code.
@@ -197,11 +148,11 @@ fn main() -> u8 {
   options = cli.read<Options>("cuesheet") catch e { return cli.report(e) }
   run(options) catch failure {
     return match failure {
-      Failure(:bad_file(name, mistake)) =>
+      BadFile { name, mistake } =>
         report_error(1, "{name}:{mistake.line_number}: {mistake.message}")
-      Failure(:out_is_input) =>
+      saving.Refusal(:out_is_input) =>
         report_error(2, "--out would overwrite an input, so name another file")
-      Failure(:out_exists(name)) =>
+      saving.Refusal(:out_exists(name)) =>
         report_error(2, "{name} is there already, and --force would replace it")
       io.Error(e) => report_error(2, e.unquoted())
     }
