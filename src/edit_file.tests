@@ -90,6 +90,21 @@ test "a misplaced trace isn't taken for an ordinary edit" {
     == "only a line that starts a new cue can have a label"
 }
 
+// Of several mistakes in a line, this is the one that's reported.
+test mistake_in {
+  "cue 2-1 set x @ 101 trace cue-only" => "a run of cues can't go backward, but 2-1 does"
+  "cue 1-2 sit x @ 101 trace cue-only" => "an edit can't be both traced and cue-only"
+  "cue 1-2 sit x @ 101 trace"          => forms
+  "cue 1-2 set x @ 101 trace"          => "expected a channel number from 1 up, but found 'x'"
+  "cue 1-2 set 1 @ +0 trace: Storm"    => "expected +N or -N, with N from 1 to 100, but found '+0'"
+  "cue 1-2 clear x trace: Storm"       => "expected a channel number from 1 up, but found 'x'"
+  "cue 1-2 block trace: Storm"         => "only set can be traced"
+  "cue 1-2 set 1 @ 70 trace: Storm"    => "a traced edit can't name a run of cues"
+  "cue 1-2 block cue-only: Storm"      => "only set, clear and delete can be cue-only"
+  "cue 1-2 block: Storm"               => "only set, clear and delete can name a run of cues"
+  "cue 1 block: Storm"                 => "only a line that starts a new cue can have a label"
+}
+
 test "a damaged edit is read or refused" (position: u8, byte: u8) {
   var bytes = copy "cue 1-2 set 5,7-9 @ +70 cue-only\ncue 2.5 insert: x\ncue 3 clear 1 # a\n".bytes
   bytes[Int(position) % bytes.size] = byte
