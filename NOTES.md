@@ -4,7 +4,7 @@
 None.
 
 ## Rules that must always hold
-A run names every cue in it. A traced edit names just one cue, and not its sources.
+An edit of a run names every cue in it. A traced edit names just one cue, and not its sources.
 
 1. The sheet shows each channel at the level that was last recorded for it, or off if there's none,
    and names the cue that recorded it.
@@ -47,7 +47,7 @@ A run names every cue in it. A traced edit names just one cue, and not its sourc
 - A block can itself be edited or deleted. Once it's deleted, it no longer stops anything.
 - A relative change or a `clear` spends next to no time on a channel that the show has never used,
   so `1-10000` can stand for everything.
-- Once an absolute level has set a channel, it's no longer skipped quickly for the rest of the run.
+- Once an absolute level has set a channel, the edits below it no longer skip that channel quickly.
 
 ### Printing
 - In the sheet and the summary, a label's tabs and text-direction characters are shown as U+FFFD.
